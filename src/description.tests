@@ -1,0 +1,96 @@
+const sample = """
+  # Every part of the format.
+  check boot sum16 over 0-0xff 0x180-0X1FF at 0x1fe little words negated init 7
+  check odd  xor8  equals 0x5a over 0x20   # clauses come in any order
+
+  check all  crc16 over 0-511 equals 0 poly 0x8005 init 0xffff reflected xorout 1 big
+  spare 0x100-0x10f 0x120
+  spare 0x130 mask 0x0f
+  keep 0x104-0x105
+  """
+
+fn span(start: Size, end: Size) -> Span { Span { start, end } }
+
+test "reads every part of the format" {
+  description = parse(sample, 512)
+  expect description.checks == [
+    Check {
+      name: "boot",
+      formula: :sum(Sum { word_size: 2, finish: :negated }),
+      size: 2,
+      spans: [span(0, 0x100), span(0x180, 0x200)],
+      expected: :stored(0x1fe),
+      order: :little,
+      init: 7,
+    },
+    Check { name: "odd", formula: :xor, size: 1, spans: [span(32, 33)], expected: :constant(0x5a) },
+    Check {
+      name: "all",
+      formula: :crc(Crc { poly: 0x8005, is_reflected: true, xor_out: 1 }),
+      size: 2,
+      spans: [span(0, 512)],
+      expected: :constant(0),
+      init: 0xffff,
+    },
+  ]
+
+  expect description.spares == [
+    Spare { span: span(0x100, 0x110) },
+    Spare { span: span(0x120, 0x121) },
+    Spare { span: span(0x130, 0x131), mask: 0x0f },
+  ]
+
+  expect description.kept == [span(0x104, 0x106)]
+}
+
+test "accepts a file from a Windows editor" {
+  expect parse("\u{feff}" + sample.replace("\n", "\r\n"), 512) == parse(sample, 512)
+}
+
+fn complaint(line: Str) -> Text {
+  _ = parse("check first sum8 over 0 equals 0\n{line}", 16) catch mistake {
+    expect mistake.line_number == 2
+    return mistake.message
+  }
+
+  "accepted"
+}
+
+test complaint {
+  "free 1"                               => "expected check, spare or keep, but found 'free'"
+  "spare"                                => "expected an address or a range, but the line ends"
+  "spare 15"                             => "accepted"
+  "spare 0-16"                           => "0-16 goes past the end of the ROM, which has 16 bytes"
+  "spare 5-4"                            => "5-4 runs backward"
+  "spare 4- 5"                           => "write a range without spaces, as in 0x10-0x1f"
+  "spare 4 - 5"                          => "'-' wasn't expected here"
+  "spare 0x"                             => "expected a number such as 255 or 0xff, but found '0x'"
+  "spare 1 mask 256"                     => "mask 256 doesn't fit in 8 bits"
+  "keep 1 mask 3"                        => "'mask' wasn't expected here"
+  "check first xor8 over 0 equals 0"     => "first is already a check's name"
+  "check a/b"                            => "a check's name can only have ASCII letters, digits, '_', '-' and '.'"
+  "check a sum12"                        => "expected sum, xor or crc with 8, 16, 24 or 32, as in sum16, but found 'sum12'"
+  "check a sum8 equals 0"                => "a needs over, with the ranges that it reads"
+  "check a sum8 over 0"                  => "a needs either equals VALUE or at ADDRESS"
+  "check a sum8 over 0 at 1 equals 0"    => "a check can't have both equals and at"
+  "check a sum8 over 0 over 1"           => "over is given twice"
+  "check a sum16 over 0 at 14"           => "accepted"
+  "check a sum16 over 0 at 15"           => "the value at 15 goes past the end of the ROM, which has 16 bytes"
+  "check a sum16 over 0 equals 0x10000"  => "equals 0x10000 doesn't fit in 16 bits"
+  "check a xor16 over 0-2 equals 0"      => "each range of a has to hold whole words of 2 bytes"
+  "check a xor8 over 0 equals 0 negated" => "negated only applies to a sum"
+  "check a crc8 over 0 equals 0"         => "a needs a poly"
+}
+
+test "a description with no checks is refused, since any ROM would pass it" {
+  expect parse("spare 0\n", 16) fails Mistake { line_number: none, .. }
+}
+
+test "damaged text is refused, or names only bytes that the ROM has" (position: u16, byte: u8) {
+  var text = copy sample.bytes
+  text[Int(position) % text.size] = byte
+  description = parse(text.utf8_lossy(), 512) catch _ { return }
+  expect description.checks.all(check => check.footprint().all(read => read.end <= 512))
+  expect description.spares.all(spare => spare.span.end <= 512)
+  expect description.kept.all(kept => kept.end <= 512)
+}
