@@ -1,0 +1,165 @@
+// Turns checks into equations on a few spare bytes. Each equation is about the change from the ROM
+// as it is, so the bytes that stay the same drop out.
+import ./budget { Budget }
+import ./checks { Check, Crc, Span, Sum, low_bits, reflect }
+
+// A byte that the search may change. `value` is what it holds now.
+pub data Cell { address: Size, value: u8, mask: u8 } where mask != 0
+
+// Returns the position of the lowest bit that may change.
+pub fn Cell.shift(self) -> Int { @mask.trailing_zeros() }
+
+// Returns the permitted bits of `byte`, counted in units of the lowest.
+pub fn Cell.units(self, byte: u8) -> u32 { u32(byte & @mask) >> @shift() }
+
+// Flipping bit b of the cell at this position toggles `by_bit[b]`.
+pub data Toggle { cell: Size, by_bit: [u32; 8] }
+
+// All that the flipped bits toggle must XOR to the target.
+pub data XorEquation { toggles: List<Toggle>, target: u32 }
+
+// Each cell's change in units, times its weight, must add up to the target modulo 2^32. A narrower
+// sum is shifted into the high bits, so that all sums have the same modulus.
+pub data SumEquation { weights: List<u32>, target: u32 }
+
+pub data System { cells: List<Cell>, xors: List<XorEquation> = [], sums: List<SumEquation> = [] }
+
+// A check, with its values in the ROM as it is.
+pub data Goal { check: Check, computed: u32, expected: u32 }
+
+pub fn Goal.new(check: Check, rom: [u8]) -> Goal {
+  Goal { check, computed: check.computed_value(rom), expected: check.expected_value(rom) }
+}
+
+pub fn Goal.is_met(self) -> Bool { @computed == @expected }
+
+pub fn System.new(goals: [Goal], cells: [Cell], edit budget: Budget) -> System {
+  var system = System { cells }
+  for goal in goals {
+    budget.spend(cells.size * (1 + goal.check.spans.size))
+    match goal.check.formula {
+      :sum(sum) => system.sums.push(sum_equation(goal, sum, cells))
+      :xor => system.xors.push(xor_equation(goal, word_toggles(goal.check, cells), cells))
+      :crc(crc) => {
+        toggles = crc_toggles(goal.check, crc, cells, edit budget)
+        system.xors.push(xor_equation(goal, toggles, cells))
+      }
+    }
+  }
+
+  system
+}
+
+// Calls `visit` with the position of each cell in the span, last first, and its offset there.
+fn each_cell_in<E>(span: Span, cells: [Cell], visit: fn(Size, Size) fails E) {
+  for index, cell in reverse cells {
+    if span.has(cell.address) { visit(index, cell.address - span.start) }
+  }
+}
+
+fn sum_equation(goal: Goal, sum: Sum, cells: [Cell]) -> SumEquation {
+  check = goal.check
+  one = u32(1) << (32 - check.width())
+  minus_one = u32(0) -% one
+  sign = if sum.finish == :plain { one } else { minus_one }
+  var weights = List.filled(cells.size, u32(0))
+  for span in check.spans {
+    each_cell_in(span, cells, (index, offset) => {
+      weights[index] = weights[index] +% (sign <<% check.order.shift(offset, sum.word_size))
+    })
+  }
+
+  if check.stored_span() is some(stored) {
+    each_cell_in(stored, cells, (index, offset) => {
+      weights[index] = weights[index] +% (minus_one <<% check.order.shift(offset, check.size))
+    })
+  }
+
+  for index, cell in cells { weights[index] = weights[index] <<% cell.shift() }
+  SumEquation { weights, target: (goal.expected -% goal.computed) *% one }
+}
+
+// `toggles` says how the computed value changes. This adds how the stored one does.
+fn xor_equation(goal: Goal, take toggles: List<Toggle>, cells: [Cell]) -> XorEquation {
+  if goal.check.stored_span() is some(stored) {
+    add_word_toggles(edit toggles, goal.check, stored, cells)
+  }
+
+  XorEquation { toggles, target: goal.computed ^ goal.expected }
+}
+
+fn word_toggles(check: Check, cells: [Cell]) -> List<Toggle> {
+  var toggles = List<Toggle>()
+  for span in check.spans { add_word_toggles(edit toggles, check, span, cells) }
+  toggles
+}
+
+fn add_word_toggles(edit toggles: List<Toggle>, check: Check, span: Span, cells: [Cell]) {
+  each_cell_in(span, cells, (cell, offset) => {
+    var by_bit = [u32(0); 8]
+    for bit in 0..8 {
+      by_bit[bit] = u32(1) << (bit + check.order.shift(offset, check.size))
+    }
+
+    toggles.push(Toggle { cell, by_bit })
+  })
+}
+
+// Flipping a bit that has n more bits after it toggles x^(n + width), modulo the polynomial.
+fn crc_toggles(check: Check, crc: Crc, cells: [Cell], edit budget: Budget) -> List<Toggle> {
+  modulus = Modulus { poly: crc.poly, width: check.width() }
+  var toggles = List<Toggle>(), bytes_in_later_spans = 0, exponent = 0, power = u32(1)
+  for span in reverse check.spans {
+    length = span.end - span.start
+    each_cell_in(span, cells, (cell, offset) => {
+      // The power that one byte leaves is the one that the byte before it needs.
+      wanted = 8 * (bytes_in_later_spans + length - 1 - offset) + modulus.width
+      budget.spend(if wanted == exponent { 8 } else { 500 })
+      if wanted != exponent { power = modulus.power_of_x(wanted) }
+      var by_bit = [u32(0); 8]
+      for bit in 0..8 {
+        if crc.is_reflected {
+          by_bit[7 - bit] = reflect(power, modulus.width)
+        } else {
+          by_bit[bit] = power
+        }
+
+        power = modulus.times_x(power)
+      }
+
+      exponent = wanted + 8
+      toggles.push(Toggle { cell, by_bit })
+    })
+
+    bytes_in_later_spans += length
+  }
+
+  toggles
+}
+
+// The polynomial x^width + poly, with one bit for each coefficient.
+type Modulus { poly: u32, width: Int } where 1 <= width <= 32
+
+fn Modulus.times_x(self, value: u32) -> u32 {
+  carry = value >> (@width - 1)
+  ((value <<% 1) & low_bits(@width)) ^ (@poly *% carry)
+}
+
+fn Modulus.square(self, value: u32) -> u32 {
+  var product = u32(0)
+  for bit in reverse 0..@width {
+    product = @times_x(product) ^ (value *% ((value >> bit) & 1))
+  }
+
+  product
+}
+
+fn Modulus.power_of_x(self, exponent: Int) -> u32 {
+  var power = u32(1)
+  for bit in reverse 0..u64(exponent).bit_width() {
+    power = @square(power)
+    if (exponent >> bit) & 1 == 1 { power = @times_x(power) }
+  }
+
+  power
+}

@@ -1,0 +1,57 @@
+import random
+import ./model
+
+fn system_for(check: Check, rom: [u8], cells: [Cell]) -> System {
+  var budget = Budget.new(1 << 40, MonotonicTime.distant_future())
+  System.new([Goal.new(check, rom)], cells, edit budget)
+}
+
+test "a stored sum inside its own range has both weights" {
+  spans: List<Span> = [Span { start: 0, end: 3 }]
+  check = Check { name: "own", formula: :sum(Sum {}), size: 2, spans, expected: :stored(1) }
+  cells = [Cell { address: 0, value: 5, mask: 0xf0 }, Cell { address: 1, value: 0, mask: 0xff }]
+  expect system_for(check, [5, 0, 0], cells).sums
+    == [SumEquation { weights: [16 << 16, u32.wrap(-255 << 16)], target: u32.wrap(-5 << 16) }]
+}
+
+// What the equation still lacks after a change has to be just what the changed ROM lacks.
+test "an equation predicts the effect of any change on its check" (seed: u32) {
+  var rng = random.new(seed)
+  before = rng.bytes(4 + rng.below(60))
+  check = model.random_check(edit rng, "test", before.size, max_size: 4)
+  var cells = List<Cell>(), after = copy before
+  for address, value in before {
+    mask = u8(rng.below(256))
+    if mask == 0 or rng.chance(0.3) { continue }
+    cells.push(Cell { address, value, mask })
+    after[address] ^= mask & u8(rng.below(256))
+  }
+
+  if rng.chance(0.5) { rng.shuffle(edit cells) }
+  system = system_for(check, before, cells)
+  expect system.sums.size + system.xors.size == 1
+
+  computed = u32(model.checksum(check, after))
+  expected = check.expected_value(after)
+  for equation in system.sums {
+    var lack = equation.target
+    for index, cell in cells {
+      change = cell.units(after[cell.address]) -% cell.units(cell.value)
+      lack = lack -% equation.weights[index] *% change
+    }
+
+    expect lack == (expected -% computed) <<% (32 - check.width())
+  }
+
+  for equation in system.xors {
+    var lack = equation.target
+    for toggle in equation.toggles {
+      cell = cells[toggle.cell]
+      for bit in 0..8 {
+        if ((after[cell.address] ^ cell.value) >> bit) & 1 == 1 { lack ^= toggle.by_bit[bit] }
+      }
+    }
+
+    expect lack == expected ^ computed
+  }
+}
