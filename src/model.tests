@@ -91,3 +91,62 @@ pub fn random_check(edit rng: random.Rng, name: Str, rom_size: Int, max_size: In
   order = ByteOrder.all[rng.below(2)]
   Check { name, formula, size, spans, expected, order, init: u32(rng.below(modulus)) }
 }
+
+// Tries every setting of the permitted bits.
+pub fn can_pass(checks: [Check], rom: [u8], permitted: [u8]) -> Bool {
+  var bits = List<(Int, u8)>()
+  for address, mask in permitted {
+    for bit in 0..8 {
+      if (mask >> bit) & 1 == 1 { bits.push((address, u8(1) << bit)) }
+    }
+  }
+
+  for setting in 0..1 << bits.size {
+    var changed = copy rom
+    for position, (address, bit) in bits {
+      if (setting >> position) & 1 == 1 { changed[address] ^= bit }
+    }
+
+    if checks.all(check => passes(check, changed)) { return true }
+  }
+
+  false
+}
+
+// Makes a random check that this ROM passes. It sets `init` or `xor_out` to suit a stored value.
+pub fn passing_check(edit rng: random.Rng, name: Str, rom: [u8], max_size: Int) -> Check {
+  var check = random_check(edit rng, name, rom.size, max_size)
+  computed = checksum(check, rom)
+  :stored(start) = check.expected else return Check { ..check, expected: :constant(u32(computed)) }
+  stored = number(rom[start..start + check.size], check.order)
+  match check.formula {
+    :sum(sum) => {
+      shortfall = if sum.finish == :plain { stored - computed } else { computed - stored }
+      check.init = u32((Int(check.init) + shortfall).floor_mod(1 << (8 * check.size)))
+    }
+    :xor => check.init ^= u32(stored ^ computed)
+    :crc(crc) => check.formula = :crc(Crc { ..crc, xor_out: crc.xor_out ^ u32(stored ^ computed) })
+  }
+
+  check
+}
+
+pub data Puzzle { rom: List<u8>, permitted: List<u8>, checks: List<Check> }
+
+// Makes a puzzle that's small enough for `can_pass`. It starts from a ROM that passes, and
+// scrambles the permitted bits. Half of the time it flips one more bit, which often leaves no
+// solution.
+pub fn small_puzzle(edit rng: random.Rng) -> Puzzle {
+  var rom = rng.bytes(6), permitted = List.filled(6, u8(0))
+  checks = List.filled_by(1 + rng.below(4), i => passing_check(edit rng, "c{i}", rom, max_size: 2))
+  while rng.chance(0.9) {
+    address = rng.below(rom.size)
+    mask = [u8(0xff), 0x0f, 0x01, 0x80, 0x12, 0x2c][rng.below(6)] & ~permitted[address]
+    if permitted.sum(bits => bits.count_ones()) + mask.count_ones() > 10 { break }
+    permitted[address] |= mask
+    rom[address] ^= mask & u8(rng.below(256))
+  }
+
+  if rng.chance(0.5) { rom[rng.below(rom.size)] ^= u8(1) << rng.below(8) }
+  Puzzle { rom, permitted, checks }
+}

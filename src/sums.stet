@@ -101,12 +101,15 @@ pub fn parity(equation: SumEquation, cells: [Cell]) -> XorEquation? {
   XorEquation { toggles, target: (equation.target >> twos) & 1 }
 }
 
-// The totals that some cells can add to a sum. It starts with no cells, which can only add 0.
+// The totals that some cells can add to a sum.
 pub type Reach {
   lowest: u32 = 0,
   extent: u32 = 0,  // how far the highest is above the lowest, or all ones if they go right around
   pub readonly fixed_bits: u32 = 0xffff_ffff,  // the low bits that are 0 in every total
 }
+
+// With no cells, the only total is 0.
+pub fn Reach.new() -> Reach { Reach {} }
 
 // This may allow a total that the cells can't make, but never refuses one that they can.
 pub inline fn Reach.allows(self, total: u32) -> Bool {

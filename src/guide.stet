@@ -1,0 +1,95 @@
+// What the search needs to know about the sums at each cell: which values can't lead to a solution,
+// and which of the others is likeliest to. Only the first affects whether an answer is right.
+import ./budget { Budget }
+import ./equations { Cell, SumEquation }
+import ./linear { Freedom }
+import ./sums { Reach }
+
+// A cell's part in one sum, and what the cells after it can still add to that sum.
+pub type Term {
+  pub readonly sum: Size,
+  pub readonly weight: u32,
+  pub readonly later: Reach,
+  center: u32,
+  sharpness: F32,
+  can_rest: Bool,  // whether the later cells are probably free to stay as they are
+}
+
+// Estimates how unlikely the later cells are to add exactly `rest`, as a negative logarithm. Forced
+// bits fall at random, so the best chance is near the middle of what those cells can reach.
+pub inline fn Term.risk(self, rest: u32) -> F32 {
+  if rest == 0 and @can_rest { return 0.0 }
+  distance = F32(i32.wrap(rest -% @center))
+  distance * distance * @sharpness
+}
+
+// A sum that leaves a cell only one value, since no later cell can change those bits of it.
+pub type Pin { pub readonly sum: Size, twos: Int, inverse: u32 }
+
+// Returns the cell's change in units, modulo 256, given what the sum still lacks.
+pub inline fn Pin.change(self, lack: u32) -> u8 { u8.wrap((lack >> @twos) *% @inverse) }
+
+// A cell's terms are those from `first_term` up to `end_term`.
+pub data Level { first_term: Size, end_term: Size, pin: Pin? }
+
+pub data Guide { levels: List<Level>, terms: List<Term> }
+
+pub fn Guide.new(
+  cells: [Cell],
+  freedoms: [Freedom],
+  equations: [SumEquation],
+  edit budget: Budget,
+) -> Guide {
+  var tails = List.filled(equations.size, Tail {})
+  var levels = List<Level>(), terms = List<Term>()
+  for index, cell in reverse cells {
+    budget.spend(1 + equations.size)
+    first_term = terms.size
+    var pin: Pin? = none
+    for sum, equation in equations {
+      weight = equation.weights[index]
+      if weight == 0 { continue }
+      terms.push(tails[sum].term(sum, weight))
+      if pin is none { pin = tails[sum].pin(sum, weight) }
+      tails[sum].add(cell, weight, forced_bits: cell.mask & ~freedoms[index].free_bits)
+    }
+
+    levels.push(Level { first_term, end_term: terms.size, pin })
+  }
+
+  levels.reverse()
+  Guide { levels, terms }
+}
+
+// What the last few cells add to one sum, if each of their bits is set by the toss of a coin.
+type Tail {
+  reach: Reach = Reach.new(),
+  mean: u32 = 0,
+  variance: F64 = 0.0,
+  forced_bit_count: Int = 0,
+}
+
+// With a deviation of a quarter of the modulus or more, all totals are about as likely.
+const flat_variance = F64(1 << 60)
+
+fn Tail.add(edit self, cell: Cell, weight: u32, forced_bits: u8) {
+  signed = Int(i32.wrap(weight))
+  most_units = Int(cell.units(0xff))
+  @reach.add(cell, weight)
+  @mean = @mean +% u32.wrap(signed * (most_units - 2 * Int(cell.units(cell.value))) / 2)
+  @variance += F64(signed) * F64(signed) * F64(most_units * (most_units + 2)) / 12.0
+  @forced_bit_count += forced_bits.count_ones()
+}
+
+fn Tail.term(self, sum: Size, weight: u32) -> Term {
+  sharpness = if 0.0 < @variance < flat_variance { F32(0.5 / @variance) } else { F32(0) }
+
+  // One forced bit is the sum's own parity, which is already right if the sum is.
+  Term { sum, weight, later: @reach, center: @mean, sharpness, can_rest: @forced_bit_count <= 1 }
+}
+
+fn Tail.pin(self, sum: Size, weight: u32) -> Pin? {
+  twos = weight.trailing_zeros()
+  if @reach.fixed_bits.count_ones() < twos + 8 { return none }
+  Pin { sum, twos, inverse: sums.odd_inverse(weight >> twos) }
+}
