@@ -1,0 +1,67 @@
+// Finds a ROM that passes every check, or says which checks stand in the way.
+import ./equations { Goal }
+import ./groups
+import ./job { Job }
+import ./ordering
+import ./rounds { Rounds }
+
+pub data Unsolved {
+  // These are the checks that failed in the given ROM, and that no patch was found for.
+  unsatisfied: List<Goal> = [],
+
+  // Each of these names checks that can't all pass. If there are none, time ran out.
+  conflicts: List<List<Text>> = [],
+}
+
+pub type Outcome = already_passes | balanced(List<u8>) | unsolved(Unsolved)
+
+pub fn balance(job: Job, deadline: MonotonicTime) -> Outcome {
+  claim if result is :balanced(rom) { job.accepts(rom) }
+  claim (result is :already_passes) == job.checks.all(check => check.passes(job.rom))
+
+  if job.checks.all(check => check.passes(job.rom)) { return :already_passes }
+
+  plan = ordering.plan(job.checks, job.permitted)
+  goals = plan.to_solve.map(index => Goal.new(job.checks[index], job.rom))
+  var searches = List<Rounds>()
+  for group in groups.split(goals, groups.spare_spans(job.permitted)) {
+    if not group.is_met() { searches.push(Rounds.new(group)) }
+  }
+
+  take_turns(edit searches, job.rom, deadline)
+  if searches.any(search => search.finding is not :solved(_)) {
+    return :unsolved(explain(searches))
+  }
+
+  var rom = copy job.rom
+  for search in searches {
+    :solved(changes) = search.finding else panic("every group was solved")
+    for change in changes { rom[change.cell.address] ^= change.flips }
+  }
+
+  plan.store_values(job.checks, edit rom)
+  if not job.accepts(rom) { panic("the patch that was found failed its final check") }
+  :balanced(rom)
+}
+
+// Each group gets a round in turn, so that a hard one can't use up the time of an easy one.
+fn take_turns(edit searches: [Rounds], rom: [u8], deadline: MonotonicTime) {
+  while searches.any(search => search.finding is :undecided) {
+    for edit search in searches {
+      if search.finding is :undecided and not search.run_next(rom, deadline) { return }
+    }
+  }
+}
+
+fn explain(searches: [Rounds]) -> Unsolved {
+  var unsolved = Unsolved {}
+  for search in searches {
+    if search.finding is :solved(_) { continue }
+    unsolved.unsatisfied.append(search.group.goals.filter(goal => not goal.is_met()))
+    if search.finding is :impossible {
+      unsolved.conflicts.push(search.group.goals.map(goal => goal.check.name))
+    }
+  }
+
+  unsolved
+}

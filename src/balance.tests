@@ -1,0 +1,99 @@
+import clock { FakeClock }
+import random
+import ./checks { Span }
+import ./description { Description, Spare }
+import ./model { Puzzle }
+
+fn job_of(puzzle: Puzzle) -> Job {
+  var spares = List<Spare>()
+  for start, mask in puzzle.permitted {
+    spares.push(Spare { span: Span { start, end: start + 1 }, mask })
+  }
+
+  Job.new(puzzle.rom, puzzle.rom, Description { checks: puzzle.checks, spares })
+}
+
+// The ROM has 256 bytes of noise, and then 256 of blank padding.
+fn job_for(text: Str) -> Job {
+  var rng = random.new(7)
+  rom = rng.bytes(256) + List.filled(256, u8(0xff))
+  Job.new(rom, rom, description.parse(text, rom.size))
+}
+
+fn outcome_of(text: Str) -> Outcome { balance(job_for(text), MonotonicTime.distant_future()) }
+
+// Returns how many bytes it took to make the plain version of every check pass.
+fn patch_size(text: Str) -> Int {
+  job = job_for(text)
+  :balanced(rom) = outcome_of(text) else panic("no patch was found")
+  expect job.checks.all(check => model.passes(check, rom))
+  var count = 0
+  for address, byte in rom { count += Int(byte != job.rom[address]) }
+  count
+}
+
+test "the outcome is the one that trying every setting gives" (seed: u32) {
+  var rng = random.new(seed)
+  puzzle = model.small_puzzle(edit rng)
+  passed_before = puzzle.checks.all(check => model.passes(check, puzzle.rom))
+  match balance(job_of(puzzle), MonotonicTime.distant_future()) {
+    :already_passes => expect passed_before
+    :balanced(rom) => {
+      expect not passed_before and puzzle.checks.all(check => model.passes(check, rom))
+      for address, mask in puzzle.permitted {
+        expect (rom[address] ^ puzzle.rom[address]) & ~mask == 0
+      }
+    }
+    :unsolved(unsolved) => {
+      expect not unsolved.conflicts.is_empty() and not unsolved.unsatisfied.is_empty()
+      expect unsolved.unsatisfied.all(goal => not model.passes(goal.check, puzzle.rom))
+      for names in unsolved.conflicts {
+        named = puzzle.checks.filter(check => names.has(check.name))
+        expect not model.can_pass(named, puzzle.rom, puzzle.permitted)
+      }
+    }
+  }
+}
+
+test "one check takes no more bytes than it has" {
+  expect patch_size("spare 256-511\ncheck a sum8 over 0-511 equals 1") == 1
+  expect patch_size("spare 256-511\ncheck a xor16 over 0-511 equals 1") == 2
+  expect patch_size("spare 256-511\ncheck a sum32 words over 0-511 equals 1") == 4
+  expect patch_size("spare 256-511\ncheck a crc32 poly 0x04c11db7 over 0-511 equals 1") == 4
+}
+
+test "checks that cover each other's stored values are solved together" {
+  expect patch_size("""
+    check low  sum16 over 0-299 510-511 at 508
+    check high crc16 over 200-509       at 510 poly 0x1021
+    spare 290-291 508-511
+    """)
+    <= 5
+}
+
+test "a group that's impossible doesn't hide one that can be mended" {
+  :unsolved(unsolved) = outcome_of("""
+    check easy sum8 over 0-15  equals 0
+    check hard sum8 over 16-31 equals 0
+    spare 3
+    """)
+    else panic("hard has no spare bytes")
+
+  expect unsolved.conflicts == [["hard"]]
+  expect unsolved.unsatisfied.map(goal => goal.check.name) == ["hard"]
+}
+
+test "a few cells that can't do it don't make it impossible" {
+  expect patch_size("spare 256-511\ncheck a sum16 over 256-511 equals 0") == 256
+}
+
+test "a timeout isn't called impossible, whenever it comes" with Clock = FakeClock { step: 1 } {
+  job = job_for("spare 256-511\ncheck a sum16 over 256-511 equals 40000")
+  var limit = 0ms
+  while balance(job, Clock.monotonic() + limit) is :unsolved(unsolved) {
+    expect unsolved.conflicts.is_empty() and unsolved.unsatisfied.size == 1
+    limit += 1ms
+  }
+
+  expect limit > 3ms
+}
