@@ -15,11 +15,19 @@ pub data Unsolved {
 
 pub type Outcome = already_passes | balanced(List<u8>) | unsolved(Unsolved)
 
+pub spec fn Outcome.is_sound(self, job: Job) -> Bool {
+  match self {
+    :already_passes => job.accepts(job.rom)
+    :balanced(rom) => job.accepts(rom)
+    :unsolved(_) => true
+  }
+}
+
 pub fn balance(job: Job, deadline: MonotonicTime) -> Outcome {
-  claim if result is :balanced(rom) { job.accepts(rom) }
+  claim result.is_sound(job)
   claim (result is :already_passes) == job.checks.all(check => check.passes(job.rom))
 
-  if job.checks.all(check => check.passes(job.rom)) { return :already_passes }
+  if job.accepts(job.rom) { return :already_passes }
 
   plan = ordering.plan(job.checks, job.permitted)
   goals = plan.to_solve.map(index => Goal.new(job.checks[index], job.rom))

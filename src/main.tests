@@ -1,0 +1,118 @@
+// These tests run the real main on a simulated machine.
+import server/scenarios {
+  CommandResult, check_all_or_nothing, check_concurrent, read_file, run_command, write_file,
+}
+
+// The bytes of "ABCD0000" add up to 0x1ca.
+fn with_checks(checks: Str, scene: fn()) {
+  scenarios.run(main, autostart: false, () => {
+    write_file("rom", "ABCD0000")
+    write_file("checks", checks)
+    scene()
+  })
+}
+
+const needs_one_more = "check boot sum8 over 0-7 equals 0xcb\nspare 6-7"
+
+fn refusal(message: Str) -> CommandResult {
+  CommandResult { exit_code: 2, stderr: "rombalance: {message}\n" }
+}
+
+test "prints the patch, and writes the ROM only if it's asked to" with scenarios {
+  with_checks(needs_one_more, () => {
+    patch = "0x0007: 30 -> 31\nbalanced: every check passes with 1 byte changed\n"
+    expect run_command("rom checks") == CommandResult { stdout: patch }
+    expect read_file("out") is none
+    expect run_command("rom checks -o out") == CommandResult { stdout: patch }
+    expect read_file("out") == "ABCD0001" and read_file("rom") == "ABCD0000"
+  })
+}
+
+test "a ROM that already passes is left alone" with scenarios {
+  with_checks("check boot sum8 over 0-7 equals 0xca\nspare 0-7", () => {
+    expect run_command("rom checks -o out")
+      == CommandResult { stdout: "unchanged: every check already passes\n" }
+    expect read_file("out") == "ABCD0000"
+  })
+}
+
+test "a patch in spare space is kept" with scenarios {
+  with_checks(needs_one_more, () => {
+    write_file("unpatched", "ABCD000?")
+    write_file("keeping", needs_one_more + "\nkeep 7")
+    arguments = each("rom checks --original unpatched", "rom keeping")
+    expect run_command("{arguments} -o out").exit_code == 0
+    expect read_file("out") == "ABCD0010"
+  })
+}
+
+test "an impossible job names its checks, and leaves the output as it was" with scenarios {
+  with_checks(needs_one_more + "\ncheck wide sum16 over 0-7 equals 0x1ca", () => {
+    write_file("out", "old")
+    stdout = """
+      unsatisfied: boot computes 0xca but expects 0xcb
+      impossible: no setting of the spare bits passes boot and wide together
+
+      """
+
+    expect run_command("rom checks -o out") == CommandResult { exit_code: 1, stdout }
+    expect read_file("out") == "old"
+  })
+}
+
+test "a timeout has its own words and exit code, and writes nothing" with scenarios {
+  with_checks(needs_one_more, () => {
+    stdout = """
+      unsatisfied: boot computes 0xca but expects 0xcb
+      timed out: a patch may still exist, so try more spare bytes or a longer --time-limit
+
+      """
+
+    expect run_command("rom checks -o out --time-limit 0s")
+      == CommandResult { exit_code: 3, stdout }
+    expect read_file("out") is none
+  })
+}
+
+test "the output can't be an input" with scenarios {
+  with_checks(needs_one_more, () => {
+    write_file("unpatched", "ABCD000?")
+    expect run_command("rom checks --original unpatched -o {each("./rom", "checks", "unpatched")}")
+      == refusal("--out is one of the inputs")
+  })
+}
+
+test "bad input is refused" with scenarios {
+  with_checks(needs_one_more, () => {
+    write_file("short", "ABC")
+    write_file("empty", "")
+    expect run_command("none checks") == refusal(`"none": no such file or folder`)
+    expect run_command("rom empty") == refusal("empty: it describes no checks")
+    expect run_command("empty checks")
+      == refusal("checks:1: 0-7 goes past the end of the ROM, which has 0 bytes")
+    expect run_command("rom checks --original short")
+      == refusal("the ROM's size is 8, but the original's is 3")
+    expect run_command("rom").exit_code == 2
+  })
+}
+
+test "a ROM that can't be saved isn't reported as balanced" with scenarios {
+  with_checks(needs_one_more, () => {
+    result = run_command("rom checks -o nowhere/out")
+    expect result.exit_code == 4 and result.stdout == ""
+  })
+}
+
+test "whatever fails, the output is the old file or the whole new one" with scenarios {
+  with_checks(needs_one_more, () => {
+    write_file("out", "old")
+    check_all_or_nothing("rom checks -o out")
+  })
+}
+
+test "two runs with the same output act as if one ran after the other" with scenarios {
+  with_checks(needs_one_more, () => {
+    write_file("keeping", needs_one_more + "\nkeep 7")
+    check_concurrent("rom checks -o out", "rom keeping -o out")
+  })
+}
