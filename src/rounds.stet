@@ -1,5 +1,6 @@
 // Searches one group in rounds. The first has a few cells and a few steps, and later ones have
 // more.
+import random
 import ./budget { Budget, Stopped }
 import ./equations { Cell, Goal, System }
 import ./groups { Group }
@@ -8,6 +9,9 @@ import ./search
 pub data Change { cell: Cell, flips: u8 }
 
 pub type Finding = undecided | solved(List<Change>) | impossible
+
+// This is about what it takes to set up a cell and pass through it once.
+pub const steps_per_cell = 4000
 
 pub type Rounds {
   pub readonly group: Group,
@@ -24,8 +28,8 @@ pub fn Rounds.run_next(edit self, rom: [u8], deadline: MonotonicTime) -> Bool {
   require @finding is :undecided
 
   cells = @group.cells(rom, @run_limit, @variation)
-  var budget = Budget.new(@steps, deadline)
-  answer = changes_for(@group.goals, cells, edit budget) catch stopped {
+  var budget = Budget.new(@steps + cells.size * steps_per_cell, deadline)
+  answer = changes_for(@group.goals, cells, @favorites(cells), edit budget) catch stopped {
     if stopped == :out_of_time { return false }
     @try_harder(cells.size)
     return true
@@ -42,21 +46,32 @@ pub fn Rounds.run_next(edit self, rom: [u8], deadline: MonotonicTime) -> Bool {
   true
 }
 
-// More cells give the search more room, but only add them while it has the steps to use them.
-const steps_per_cell = 4000
+// Favoring no flips gives small patches. But a search seldom gets back to its earliest choices, so
+// in case those are a dead end, every other round starts from random ones.
+fn Rounds.favorites(self, cells: [Cell]) -> List<u8> {
+  if @variation % 2 == 0 { return List.filled(cells.size, u8(0)) }
+  var rng = random.new(@variation)
+  rng.bytes(cells.size)
+}
 
 fn Rounds.try_harder(edit self, cell_count: Size) {
-  @steps += @steps / 2
+  @steps += @steps / 4
   @variation += 1
+
+  // More cells give the search more room, but setting them up mustn't take most of its time.
   if cell_count < @group.spare_byte_count() and cell_count < @steps / steps_per_cell {
     @run_limit *= 2
   }
 }
 
 // Returns none if these cells can't meet the goals.
-pub fn changes_for(goals: [Goal], cells: [Cell], edit budget: Budget) -> List<Change>?
-    fails Stopped {
-  all_flips = try search.solve(System.new(goals, cells, edit budget), edit budget)
+pub fn changes_for(
+  goals: [Goal],
+  cells: [Cell],
+  favorites: [u8],
+  edit budget: Budget,
+) -> List<Change>? fails Stopped {
+  all_flips = try search.solve(System.new(goals, cells, edit budget), favorites, edit budget)
   var changes = List<Change>()
   for index, flips in all_flips {
     if flips != 0 { changes.push(Change { cell: cells[index], flips }) }

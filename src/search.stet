@@ -9,7 +9,10 @@ import ./linear { Solutions }
 import ./sums { Reach }
 
 // Returns the bits to flip in each cell, or none if these cells can't meet the equations.
-pub fn solve(take system: System, edit budget: Budget) -> List<u8>? {
+// `favorites` has the flips to try first in each cell, where the sums have no better idea.
+pub fn solve(take system: System, favorites: [u8], edit budget: Budget) -> List<u8>? {
+  require favorites.size == system.cells.size
+
   // Running out of steps or time is never reported as "none".
   claim if succeeds { Budget.spend never failed }
 
@@ -27,6 +30,7 @@ pub fn solve(take system: System, edit budget: Budget) -> List<u8>? {
     lacks: all_sums.map(equation => equation.target),
     forced: solutions.first_forced,
     frames: List.filled(cells.size, Frame {}),
+    favorites,
     cells,
     solutions,
   }
@@ -40,8 +44,8 @@ fn is_in_reach(equation: SumEquation, cells: [Cell]) -> Bool {
   reach.allows(equation.target)
 }
 
-// Changing a byte counts as this much risk, so a byte is left alone unless changing it helps.
-const cost_of_change = F32(1)
+// A cell keeps to its favorite choice unless another has this much less risk.
+const favoritism = F32(1)
 
 // The search's place in one cell. A choice is a set of the cell's free bits to flip.
 type Frame {
@@ -61,6 +65,7 @@ type Search {
   cells: List<Cell>,
   solutions: Solutions,
   guide: Guide,
+  favorites: List<u8>,
   lacks: List<u32>,  // what each sum still needs from the later cells
   forced: List<u64>,
   frames: List<Frame>,
@@ -142,20 +147,20 @@ fn Search.best_choice(self, depth: Size, forced_flips: u8, edit budget: Budget) 
   freedom = @solutions.freedoms[depth]
   level = @guide.levels[depth]
   terms = @guide.terms[level.first_term..level.end_term]
-  var best: u8? = none, least_risk = F32.infinity(), choice = u8(0)
+  var best: u8? = none, least_risk = F32.infinity(), offset = u8(0)
   loop {
     budget.spend(1 + terms.size)
+    choice = (@favorites[depth] & freedom.free_bits) ^ offset
     flips = forced_flips ^ freedom.chosen_flips(choice)
     change = change_in_units(@cells[depth], flips)
     if is_possible(terms, @lacks, change) {
-      var risk = if flips == 0 { F32(0) } else { cost_of_change }
+      var risk = if offset == 0 { F32(0) } else { favoritism }
       for term in terms { risk += term.risk(@lacks[term.sum] -% term.weight *% change) }
       if best is none or risk < least_risk { (best, least_risk) = (choice, risk) }
     }
 
-    // The first choice is the only one that can leave the cell as it is.
-    choice = next_subset(choice, freedom.free_bits)
-    if choice == 0 or least_risk <= cost_of_change { return best }
+    offset = next_subset(offset, freedom.free_bits)
+    if offset == 0 or least_risk <= favoritism { return best }
   }
 }
 

@@ -4,7 +4,7 @@ import ./equations { Goal }
 import ./model { Puzzle }
 
 // Returns the mended ROM.
-fn solved(puzzle: Puzzle, steps: Int = 1 << 30) -> List<u8>? {
+fn solved(puzzle: Puzzle, steps: Int = 1 << 30, favorite: u8 = 0) -> List<u8>? {
   var cells = List<Cell>(), budget = Budget.new(steps, MonotonicTime.distant_future())
   for address, mask in puzzle.permitted {
     if mask != 0 {
@@ -13,7 +13,8 @@ fn solved(puzzle: Puzzle, steps: Int = 1 << 30) -> List<u8>? {
   }
 
   goals = puzzle.checks.map(check => Goal.new(check, puzzle.rom))
-  flips = try solve(System.new(goals, cells, edit budget), edit budget)
+  favorites = List.filled(cells.size, favorite)
+  flips = try solve(System.new(goals, cells, edit budget), favorites, edit budget)
   var rom = copy puzzle.rom
   for index, cell in cells { rom[cell.address] ^= flips[index] }
   rom
@@ -25,10 +26,10 @@ fn sum_puzzle(rom: [u8], total: u32) -> Puzzle {
   Puzzle { rom, permitted: List.filled(rom.size, u8(0xff)), checks: [check] }
 }
 
-test "finds a solution exactly when trying every setting does" (seed: u32) {
+test "finds a solution exactly when trying every setting does" (seed: u32, favorite: u8) {
   var rng = random.new(seed)
   puzzle = model.small_puzzle(edit rng)
-  answer = solved(puzzle)
+  answer = solved(puzzle, favorite: favorite)
   expect (answer is not none) == model.can_pass(puzzle.checks, puzzle.rom, puzzle.permitted)
   if answer is some(rom) {
     expect puzzle.checks.all(check => model.passes(check, rom))

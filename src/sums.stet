@@ -24,18 +24,21 @@ pub fn with_implied(
     if twos == 32 { continue }
 
     var pivot = rows.swap_remove(chosen)
+    budget.spend(cell_count)
+
+    // Dividing out the odd factor often leaves small weights, whose reach is a useful bound.
+    pivot.multiply(odd_inverse(pivot.equation.weights[cell] >> twos))
     if pivot.is_implied { all.push(pivot.equation) }
-    inverse = odd_inverse(pivot.equation.weights[cell] >> twos)
     for edit row in rows {
       if row.equation.weights[cell] == 0 { continue }
       budget.spend(cell - pivot.first)
-      row.subtract(pivot, factor: (row.equation.weights[cell] >> twos) *% inverse, last: cell)
+      row.subtract(pivot, factor: row.equation.weights[cell] >> twos, last: cell)
     }
 
     // An even weight can't change the low bits of its sum, which are left to the earlier cells.
     if twos > 0 {
-      budget.spend(cell_count)
-      pivot.shift_left(32 - twos)
+      pivot.multiply(u32(1) << (32 - twos))
+      pivot.is_implied = true
       if pivot.equation.weights.any(weight => weight != 0) or pivot.equation.target != 0 {
         rows.push(pivot)
       }
@@ -70,10 +73,9 @@ fn Row.subtract(edit self, other: Row, factor: u32, last: Size) {
   @is_implied = true
 }
 
-fn Row.shift_left(edit self, bits: Int) {
-  for edit weight in @equation.weights { weight = weight <<% bits }
-  @equation.target = @equation.target <<% bits
-  @is_implied = true
+fn Row.multiply(edit self, factor: u32) {
+  for edit weight in @equation.weights { weight = weight *% factor }
+  @equation.target = @equation.target *% factor
 }
 
 // Returns the number whose product with `odd` is 1, modulo 2^32. Each round doubles the good bits.
