@@ -4,6 +4,7 @@ import ./groups
 import ./job { Job }
 import ./ordering
 import ./rounds { Rounds }
+import ./shrinking
 
 pub data Unsolved {
   // These are the checks that failed in the given ROM, and that no patch was found for.
@@ -44,7 +45,9 @@ pub fn balance(job: Job, deadline: MonotonicTime) -> Outcome {
   var rom = copy job.rom
   for search in searches {
     :solved(changes) = search.finding else panic("every group was solved")
-    for change in changes { rom[change.cell.address] ^= change.flips }
+    for change in shrinking.smaller_patch(search.group.goals, changes, deadline) {
+      rom[change.cell.address] ^= change.flips
+    }
   }
 
   plan.store_values(job.checks, edit rom)

@@ -97,3 +97,9 @@ test "a timeout isn't called impossible, whenever it comes" with Clock = FakeClo
 
   expect limit > 3ms
 }
+
+test "a wide sum takes as few bytes as can carry the difference" {
+  difference = each(1, 255, 256, 1000, 5000)
+  expect patch_size("spare 256-511\ncheck a sum16 over 256-511 equals {256 * 255 - difference}")
+    == difference.ceil_div(255)
+}

@@ -30,3 +30,12 @@ fn Budget.check_limits(edit self) fails Stopped {
   if @spent > @limit { fail :out_of_steps }
   @next_reading = min(@spent + steps_between_clock_readings, @limit + 1)
 }
+
+// Spends up to `steps` on work that's optional. Returns none if they weren't enough.
+pub fn Budget.trial<T>(edit self, steps: Int, work: fn(edit Budget) -> T? fails Stopped) -> T?
+    fails Stopped {
+  var part = Budget.new(steps, @deadline)
+  answer = work(edit part) catch :out_of_steps { none }
+  @spend(part.spent)
+  answer
+}

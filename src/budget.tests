@@ -12,3 +12,13 @@ test "a budget notices its deadline soon after it passes" {
   _ = tasks.sleep(1s)
   expect budget.spend(steps_between_clock_readings) fails :out_of_time
 }
+
+test "a trial that runs out gives no answer, and its steps still count" {
+  var budget = Budget.new(100, Clock.monotonic() + 1s)
+  answer: Int? = budget.trial(10, (edit trial) => {
+    trial.spend(11)
+    7
+  })
+
+  expect answer is none and budget.spent == 11
+}

@@ -11,7 +11,7 @@ pub data Change { cell: Cell, flips: u8 }
 pub type Finding = undecided | solved(List<Change>) | impossible
 
 // This is about what it takes to set up a cell and pass through it once.
-pub const steps_per_cell = 4000
+const steps_per_cell = 4000
 
 pub type Rounds {
   pub readonly group: Group,
