@@ -1,4 +1,5 @@
 // Finds a ROM that passes every check, or says which checks stand in the way.
+import ./description { Spare }
 import ./equations { Goal }
 import ./groups
 import ./job { Job }
@@ -32,14 +33,15 @@ pub fn balance(job: Job, deadline: MonotonicTime) -> Outcome {
 
   plan = ordering.plan(job.checks, job.permitted)
   goals = plan.to_solve.map(index => Goal.new(job.checks[index], job.rom))
+  spares = groups.spare_spans(job.permitted)
   var searches = List<Rounds>()
-  for group in groups.split(goals, groups.spare_spans(job.permitted)) {
+  for group in groups.split(goals, spares) {
     if not group.is_met() { searches.push(Rounds.new(group)) }
   }
 
   take_turns(edit searches, job.rom, deadline)
   if searches.any(search => search.finding is not :solved(_)) {
-    return :unsolved(explain(searches))
+    return :unsolved(explain(searches, job.rom, spares, deadline))
   }
 
   var rom = copy job.rom
@@ -64,13 +66,14 @@ fn take_turns(edit searches: [Rounds], rom: [u8], deadline: MonotonicTime) {
   }
 }
 
-fn explain(searches: [Rounds]) -> Unsolved {
+fn explain(searches: [Rounds], rom: [u8], spares: [Spare], deadline: MonotonicTime) -> Unsolved {
   var unsolved = Unsolved {}
   for search in searches {
     if search.finding is :solved(_) { continue }
     unsolved.unsatisfied.append(search.group.goals.filter(goal => not goal.is_met()))
     if search.finding is :impossible {
-      unsolved.conflicts.push(search.group.goals.map(goal => goal.check.name))
+      conflict = shrinking.smaller_conflict(search.group.goals, rom, spares, deadline)
+      unsolved.conflicts.push(conflict.map(goal => goal.check.name))
     }
   }
 

@@ -1,7 +1,7 @@
 import clock { FakeClock }
 import random
 import ./checks { Span }
-import ./description { Description, Spare }
+import ./description { Description }
 import ./model { Puzzle }
 
 fn job_of(puzzle: Puzzle) -> Job {
@@ -50,6 +50,10 @@ test "the outcome is the one that trying every setting gives" (seed: u32) {
       for names in unsolved.conflicts {
         named = puzzle.checks.filter(check => names.has(check.name))
         expect not model.can_pass(named, puzzle.rom, puzzle.permitted)
+        for left_out in named {
+          others = named.filter(check => check != left_out)
+          expect model.can_pass(others, puzzle.rom, puzzle.permitted)
+        }
       }
     }
   }
@@ -102,4 +106,18 @@ test "a wide sum takes as few bytes as can carry the difference" {
   difference = each(1, 255, 256, 1000, 5000)
   expect patch_size("spare 256-511\ncheck a sum16 over 256-511 equals {256 * 255 - difference}")
     == difference.ceil_div(255)
+}
+
+test "a conflict names only the checks that it's between" {
+  :unsolved(unsolved) = outcome_of("""
+    check low   sum8  over 256-383 equals 1
+    check guard crc16 over 0-511   equals 0 poly 0x1021
+    check high  sum8  over 384-511 equals 2
+    check both  sum8  over 256-511 equals 5
+    spare 300-307 400-407
+    """)
+    else panic("1 + 2 isn't 5")
+
+  expect unsolved.conflicts == [["low", "high", "both"]]
+  expect unsolved.unsatisfied.size == 4
 }
