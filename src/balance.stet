@@ -67,6 +67,8 @@ fn take_turns(edit searches: [Rounds], rom: [u8], deadline: MonotonicTime) {
 }
 
 fn explain(searches: [Rounds], rom: [u8], spares: [Spare], deadline: MonotonicTime) -> Unsolved {
+  claim (not result.conflicts.is_empty()) == searches.any(search => search.finding is :impossible)
+
   var unsolved = Unsolved {}
   for search in searches {
     if search.finding is :solved(_) { continue }

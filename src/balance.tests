@@ -121,3 +121,23 @@ test "a conflict names only the checks that it's between" {
   expect unsolved.conflicts == [["low", "high", "both"]]
   expect unsolved.unsatisfied.size == 4
 }
+
+// These are too large for trying every setting, but each has a solution by the way that it's made.
+test "a job with a solution is never called impossible" (seed: u32)
+    with Clock = FakeClock { step: 1 } {
+  var rng = random.new(seed)
+  passing = rng.bytes(24)
+  checks = List.filled_by(1 + rng.below(5), i => model.passing_check(edit rng, "c{i}", passing, 4))
+  var rom = copy passing, permitted = List.filled(passing.size, u8(0))
+  for _ in 0..rng.below(16) {
+    address = rng.below(rom.size)
+    permitted[address] |= if rng.chance(0.5) { 0xff } else { u8(rng.below(256)) }
+    rom[address] ^= permitted[address] & u8(rng.below(256))
+  }
+
+  match balance(job_of(Puzzle { rom, permitted, checks }), Clock.monotonic() + 20ms) {
+    :already_passes => expect checks.all(check => model.passes(check, rom))
+    :balanced(mended) => expect checks.all(check => model.passes(check, mended))
+    :unsolved(unsolved) => expect unsolved.conflicts.is_empty()
+  }
+}

@@ -27,6 +27,13 @@ pub fn Rounds.new(take group: Group) -> Rounds { Rounds { group } }
 pub fn Rounds.run_next(edit self, rom: [u8], deadline: MonotonicTime) -> Bool {
   require @finding is :undecided
 
+  // Only a search that ran to its end, and had as many cells as the group, can show this.
+  claim if @finding is :impossible {
+    Budget.spend never failed and any changes_for(_, searched, _, _) returned none {
+      searched.size == @group.spare_byte_count()
+    }
+  }
+
   cells = @group.cells(rom, @run_limit, @variation)
   var budget = Budget.new(@steps + cells.size * steps_per_cell, deadline)
   answer = changes_for(@group.goals, cells, @favorites(cells), edit budget) catch stopped {
@@ -71,6 +78,8 @@ pub fn changes_for(
   favorites: [u8],
   edit budget: Budget,
 ) -> List<Change>? fails Stopped {
+  claim if succeeds { Budget.spend never failed }
+
   all_flips = try search.solve(System.new(goals, cells, edit budget), favorites, edit budget)
   var changes = List<Change>()
   for index, flips in all_flips {
