@@ -1,7 +1,5 @@
 // Limits a search by steps, which makes its result repeatable, and by the user's time limit.
 
-import hint
-
 // Running out is a failure, and never a result, so it can't be mistaken for "there's no solution".
 pub type Stopped = out_of_steps | out_of_time
 
@@ -25,7 +23,6 @@ pub inline fn Budget.spend(edit self, steps: Int) fails Stopped {
 }
 
 fn Budget.check_limits(edit self) fails Stopped {
-  hint.no_inline()
   if Clock.monotonic() >= @deadline { fail :out_of_time }
   if @spent > @limit { fail :out_of_steps }
   @next_reading = min(@spent + steps_between_clock_readings, @limit + 1)
