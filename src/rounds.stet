@@ -10,13 +10,10 @@ pub data Change { cell: Cell, flips: u8 }
 
 pub type Finding = undecided | solved(List<Change>) | impossible
 
-// This is about what it takes to set up a cell and pass through it once.
-const steps_per_cell = 4000
-
 pub type Rounds {
   pub readonly group: Group,
   pub readonly finding: Finding = :undecided,
-  pub readonly steps: Int = 200_000,
+  steps: Int = 200_000,
   run_limit: Int = 4,
   variation: Int = 0,
 }
@@ -35,10 +32,10 @@ pub fn Rounds.run_next(edit self, rom: [u8], deadline: MonotonicTime) -> Bool {
   }
 
   cells = @group.cells(rom, @run_limit, @variation)
-  var budget = Budget.new(@steps + cells.size * steps_per_cell, deadline)
+  var budget = Budget.new(@steps + cells.size * @steps_per_cell(), deadline)
   answer = changes_for(@group.goals, cells, @favorites(cells), edit budget) catch stopped {
     if stopped == :out_of_time { return false }
-    @try_harder(cells.size)
+    @try_harder(cells.size, budget.spent)
     return true
   }
 
@@ -53,6 +50,9 @@ pub fn Rounds.run_next(edit self, rom: [u8], deadline: MonotonicTime) -> Bool {
   true
 }
 
+// This is about what it takes to eliminate a cell and pass through it once.
+fn Rounds.steps_per_cell(self) -> Int { 4000 + 100 * @group.goals.size }
+
 // Favoring no flips gives small patches. But a search seldom gets back to its earliest choices, so
 // in case those are a dead end, every other round starts from random ones.
 fn Rounds.favorites(self, cells: [Cell]) -> List<u8> {
@@ -61,12 +61,12 @@ fn Rounds.favorites(self, cells: [Cell]) -> List<u8> {
   rng.bytes(cells.size)
 }
 
-fn Rounds.try_harder(edit self, cell_count: Size) {
-  @steps += @steps / 4
+fn Rounds.try_harder(edit self, cell_count: Size, spent: Int) {
+  @steps += spent / 4
   @variation += 1
 
   // More cells give the search more room, but setting them up mustn't take most of its time.
-  if cell_count < @group.spare_byte_count() and cell_count < @steps / steps_per_cell {
+  if cell_count < @group.spare_byte_count() and cell_count < @steps / @steps_per_cell() {
     @run_limit *= 2
   }
 }

@@ -1,0 +1,56 @@
+"""Gives the built program a job that's known to have a solution, and checks its answer here.
+
+A job is made by recording the checksums of a random ROM, and then blanking its spare bits.
+"""
+import binascii
+import functools
+import operator
+import os
+import random
+import subprocess
+import zlib
+
+CRC16 = "crc16 poly 0x1021 init 0xffff"
+CRC32 = "crc32 poly 0x04c11db7 init 0xffffffff xorout 0xffffffff reflected"
+FORMULAS = {
+    "sum8": lambda data: sum(data) % 0x100,
+    "sum16": lambda data: sum(data) % 0x10000,
+    "sum16 words": lambda data: (sum(data[0::2]) * 256 + sum(data[1::2])) % 0x10000,
+    "sum32": lambda data: sum(data) % 0x100000000,
+    "xor8": lambda data: functools.reduce(operator.xor, data),
+    CRC16: lambda data: binascii.crc_hqx(data, 0xFFFF),
+    CRC32: zlib.crc32,
+}
+
+
+def run(name, layout, rom_size, seed):
+    """`layout(rng)` returns the checks as (kind, start, end), and spares as (start, size, mask)."""
+    rng = random.Random(seed)
+    checks, spares = layout(rng)
+    rom, permitted = bytearray(rng.randbytes(rom_size)), bytearray(rom_size)
+    values = [FORMULAS[kind](rom[start:end]) for kind, start, end in checks]
+    with open("checks", "w") as file:
+        for index, (kind, start, end) in enumerate(checks):
+            print(f"check c{index} {kind} over {start}-{end - 1} equals {values[index]}", file=file)
+        for start, size, mask in spares:
+            print(f"spare {start}-{start + size - 1} mask {mask}", file=file)
+            for address in range(start, start + size):
+                blank = [0x00, 0xFF, rng.randrange(256)][seed % 3]
+                rom[address] = rom[address] & ~mask | blank & mask
+                permitted[address] = mask
+    with open("rom", "wb") as file:
+        file.write(rom)
+
+    command = [os.environ["PROGRAM"], "rom", "checks", "-o", "out", "--time-limit", "30s"]
+    result = subprocess.run(command, capture_output=True, text=True)
+    assert result.returncode == 0, (name, seed, result)
+    with open("out", "rb") as file:
+        out = file.read()
+
+    assert [FORMULAS[kind](out[start:end]) for kind, start, end in checks] == values, (name, seed)
+    assert len(out) == rom_size, (name, seed)
+    assert not any((a ^ b) & ~mask for a, b, mask in zip(rom, out, permitted)), (name, seed)
+    digits = len(f"{rom_size - 1:04x}")
+    changes = [(at, a, b) for at, (a, b) in enumerate(zip(rom, out)) if a != b]
+    patch = [f"0x{at:0{digits}x}: {a:02x} -> {b:02x}" for at, a, b in changes]
+    assert result.stdout.splitlines()[:-1] == patch, (name, seed)
