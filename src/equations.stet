@@ -18,9 +18,28 @@ pub data Toggle { cell: Size, by_bit: [u32; 8] }
 // All that the flipped bits toggle must XOR to the target.
 pub data XorEquation { toggles: List<Toggle>, target: u32 }
 
-// Each cell's change in units, times its weight, must add up to the target modulo 2^32. A narrower
-// sum is shifted into the high bits, so that all sums have the same modulus.
-pub data SumEquation { weights: List<u32>, target: u32 }
+// The cell at this position adds its change in units, times the weight.
+pub data Addend { cell: Size, weight: u32 }
+
+// The addends must come to the target modulo 2^32. A narrower sum is shifted into the high bits, so
+// that all sums have the same modulus. The addends are as `combined` returns them.
+pub data SumEquation { addends: List<Addend>, target: u32 }
+
+// Returns at most one addend for each cell, in the cells' order, and none with a weight of 0.
+pub fn combined(take addends: List<Addend>) -> List<Addend> {
+  addends.sort_by_int(addend => addend.cell)
+  var totals = List<Addend>()
+  for addend in addends {
+    if edit totals.last() is some(last) and last.cell == addend.cell {
+      last.weight = last.weight +% addend.weight
+    } else {
+      totals.push(addend)
+    }
+  }
+
+  totals.retain(total => total.weight != 0)
+  totals
+}
 
 pub data System { cells: List<Cell>, xors: List<XorEquation> = [], sums: List<SumEquation> = [] }
 
@@ -62,21 +81,21 @@ fn sum_equation(goal: Goal, sum: Sum, cells: [Cell]) -> SumEquation {
   one = u32(1) << (32 - check.width())
   minus_one = u32(0) -% one
   sign = if sum.finish == :plain { one } else { minus_one }
-  var weights = List.filled(cells.size, u32(0))
+  var addends = List<Addend>()
   for span in check.spans {
-    each_cell_in(span, cells, (index, offset) => {
-      weights[index] = weights[index] +% (sign <<% check.order.shift(offset, sum.word_size))
+    each_cell_in(span, cells, (cell, offset) => {
+      addends.push(Addend { cell, weight: sign <<% check.order.shift(offset, sum.word_size) })
     })
   }
 
   if check.stored_span() is some(stored) {
-    each_cell_in(stored, cells, (index, offset) => {
-      weights[index] = weights[index] +% (minus_one <<% check.order.shift(offset, check.size))
+    each_cell_in(stored, cells, (cell, offset) => {
+      addends.push(Addend { cell, weight: minus_one <<% check.order.shift(offset, check.size) })
     })
   }
 
-  for index, cell in cells { weights[index] = weights[index] <<% cell.shift() }
-  SumEquation { weights, target: (goal.expected -% goal.computed) *% one }
+  for edit addend in addends { addend.weight = addend.weight <<% cells[addend.cell].shift() }
+  SumEquation { addends: combined(addends), target: (goal.expected -% goal.computed) *% one }
 }
 
 // `toggles` says how the computed value changes. This adds how the stored one does.

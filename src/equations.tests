@@ -10,8 +10,18 @@ test "a stored sum inside its own range has both weights" {
   spans: List<Span> = [Span { start: 0, end: 3 }]
   check = Check { name: "own", formula: :sum(Sum {}), size: 2, spans, expected: :stored(1) }
   cells = [Cell { address: 0, value: 5, mask: 0xf0 }, Cell { address: 1, value: 0, mask: 0xff }]
+  addends: List<Addend> = [
+    Addend { cell: 0, weight: 16 << 16 },
+    Addend { cell: 1, weight: u32.wrap(-255 << 16) },
+  ]
   expect system_for(check, [5, 0, 0], cells).sums
-    == [SumEquation { weights: [16 << 16, u32.wrap(-255 << 16)], target: u32.wrap(-5 << 16) }]
+    == [SumEquation { addends, target: u32.wrap(-5 << 16) }]
+}
+
+test "addends are put in order, and those that cancel are dropped" {
+  given = [(7, 1), (2, 5), (4, 3), (7, 1), (4, -3)]
+  expect combined(given.map(((cell, weight)) => Addend { cell, weight: u32.wrap(weight) }))
+    == [Addend { cell: 2, weight: 5 }, Addend { cell: 7, weight: 2 }]
 }
 
 // What the equation still lacks after a change has to be just what the changed ROM lacks.
@@ -35,9 +45,10 @@ test "an equation predicts the effect of any change on its check" (seed: u32) {
   expected = check.expected_value(after)
   for equation in system.sums {
     var lack = equation.target
-    for index, cell in cells {
+    for addend in equation.addends {
+      cell = cells[addend.cell]
       change = cell.units(after[cell.address]) -% cell.units(cell.value)
-      lack = lack -% equation.weights[index] *% change
+      lack = lack -% addend.weight *% change
     }
 
     expect lack == (expected -% computed) <<% (32 - check.width())

@@ -1,7 +1,7 @@
 // What the search needs to know about the sums at each cell: which values can't lead to a solution,
 // and which of the others is likeliest to. Only the first affects whether an answer is right.
 import ./budget { Budget }
-import ./equations { Cell, SumEquation }
+import ./equations { Addend, Cell, SumEquation }
 import ./linear { Freedom }
 import ./sums { Reach }
 
@@ -40,24 +40,31 @@ pub fn Guide.new(
   equations: [SumEquation],
   edit budget: Budget,
 ) -> Guide {
-  var tails = List.filled(equations.size, Tail {})
-  var levels = List<Level>(), terms = List<Term>()
-  for index, cell in reverse cells {
-    budget.spend(1 + equations.size)
-    first_term = terms.size
-    var pin: Pin? = none
-    for sum, equation in equations {
-      weight = equation.weights[index]
-      if weight == 0 { continue }
-      terms.push(tails[sum].term(sum, weight))
-      if pin is none { pin = tails[sum].pin(sum, weight) }
-      tails[sum].add(cell, weight, forced_bits: cell.mask & ~freedoms[index].free_bits)
-    }
-
-    levels.push(Level { first_term, end_term: terms.size, pin })
+  // Each cell's terms go side by side, so room is made for them first.
+  var term_counts = List.filled(cells.size, 0)
+  for equation in equations {
+    for addend in equation.addends { term_counts[addend.cell] += 1 }
   }
 
-  levels.reverse()
+  var levels = List<Level>(), terms = List<Term>()
+  for count in term_counts {
+    budget.spend(1 + count)
+    levels.push(Level { first_term: terms.size, end_term: terms.size, pin: none })
+    terms.grow_by(count, Tail {}.term(sum: 0, weight: 0))
+  }
+
+  for sum, equation in equations {
+    budget.spend(equation.addends.size)
+    var tail = Tail {}
+    for Addend { cell, weight } in reverse equation.addends {
+      edit level = levels[cell]
+      terms[level.end_term] = tail.term(sum, weight)
+      level.end_term += 1
+      if level.pin is none { level.pin = tail.pin(sum, weight) }
+      tail.add(cells[cell], weight, forced_bits: cells[cell].mask & ~freedoms[cell].free_bits)
+    }
+  }
+
   Guide { levels, terms }
 }
 

@@ -19,7 +19,7 @@ pub fn solve(take system: System, favorites: [u8], edit budget: Budget) -> List<
   cells = system.cells
   all_sums = sums.with_implied(system.sums, cells.size, edit budget)
   for equation in all_sums {
-    budget.spend(cells.size)
+    budget.spend(equation.addends.size)
     if not is_in_reach(equation, cells) { return none }
     if sums.parity(equation, cells) is some(condition) { system.xors.push(condition) }
   }
@@ -40,7 +40,7 @@ pub fn solve(take system: System, favorites: [u8], edit budget: Budget) -> List<
 
 fn is_in_reach(equation: SumEquation, cells: [Cell]) -> Bool {
   var reach = Reach.new()
-  for index, cell in cells { reach.add(cell, equation.weights[index]) }
+  for addend in equation.addends { reach.add(cells[addend.cell], addend.weight) }
   reach.allows(equation.target)
 }
 

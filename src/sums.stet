@@ -1,7 +1,7 @@
 // What can be known about the additive conditions before searching: the further equations that they
 // imply, and the totals that a set of cells can reach.
 import ./budget { Budget }
-import ./equations { Cell, SumEquation, Toggle, XorEquation }
+import ./equations { Addend, Cell, SumEquation, Toggle, XorEquation, combined }
 
 // Returns the equations, and after them some that they imply.
 //
@@ -14,67 +14,73 @@ pub fn with_implied(
   edit budget: Budget,
 ) -> List<SumEquation> {
   var all = copy equations
-  var rows = equations.map(equation => Row.new(equation))
+  var rows = Rows { ending_at: List.filled(cell_count, List<Row>()) }
+  for equation in equations { rows.file(Row { equation }) }
   for cell in reverse 0..cell_count {
-    budget.spend(1 + rows.size)
+    var ending_here = replace(edit rows.ending_at[cell], [])
 
     // The weight with the fewest factors of 2 divides the others. A short row keeps them short.
-    chosen = rows.find_min_by(row => (row.twos_at(cell), -row.first)) else break
-    twos = rows[chosen].twos_at(cell)
-    if twos == 32 { continue }
-
-    var pivot = rows.swap_remove(chosen)
-    budget.spend(cell_count)
+    chosen = ending_here.find_min_by(row => (row.last_weight().trailing_zeros(), -row.first_cell()))
+      else continue
+    var pivot = ending_here.swap_remove(chosen)
+    twos = pivot.last_weight().trailing_zeros()
+    budget.spend(pivot.equation.addends.size)
 
     // Dividing out the odd factor often leaves small weights, whose reach is a useful bound.
-    pivot.multiply(odd_inverse(pivot.equation.weights[cell] >> twos))
+    pivot.multiply(odd_inverse(pivot.last_weight() >> twos))
     if pivot.is_implied { all.push(pivot.equation) }
-    for edit row in rows {
-      if row.equation.weights[cell] == 0 { continue }
-      budget.spend(cell - pivot.first)
-      row.subtract(pivot, factor: row.equation.weights[cell] >> twos, last: cell)
+    while ending_here.pop() is some(row) {
+      factor = row.last_weight() >> twos
+      rows.file(row.minus(pivot, factor, edit budget))
     }
 
     // An even weight can't change the low bits of its sum, which are left to the earlier cells.
     if twos > 0 {
       pivot.multiply(u32(1) << (32 - twos))
       pivot.is_implied = true
-      if pivot.equation.weights.any(weight => weight != 0) or pivot.equation.target != 0 {
-        rows.push(pivot)
-      }
+      rows.file(pivot)
     }
   }
 
-  // These have no cells left, so a target other than 0 is a contradiction.
-  for row in rows {
-    if row.is_implied and row.equation.target != 0 { all.push(row.equation) }
-  }
-
+  all.append(take rows.contradictions)
   all
 }
 
-// Every weight before `first` is 0.
-type Row { equation: SumEquation, first: Size, is_implied: Bool = false }
+type Row { equation: SumEquation, is_implied: Bool = false }
 
-fn Row.new(equation: SumEquation) -> Row {
-  first = equation.weights.find_where(weight => weight != 0) else equation.weights.size
-  Row { equation, first }
+// Each row waits under its last cell. One with no cells can only be met if its target is 0.
+type Rows { ending_at: List<List<Row>>, contradictions: List<SumEquation> = [] }
+
+fn Rows.file(edit self, take row: Row) {
+  if row.equation.addends.last()?.cell is some(cell) {
+    @ending_at[cell].push(row)
+  } else if row.equation.target != 0 {
+    @contradictions.push(row.equation)
+  }
 }
 
-fn Row.twos_at(self, cell: Size) -> Int { @equation.weights[cell].trailing_zeros() }
+fn Row.first_cell(self) -> Size { @equation.addends[0].cell }
 
-fn Row.subtract(edit self, other: Row, factor: u32, last: Size) {
-  for cell in other.first..=last {
-    @equation.weights[cell] = @equation.weights[cell] -% factor *% other.equation.weights[cell]
+fn Row.last_weight(self) -> u32 { @equation.addends[@equation.addends.size - 1].weight }
+
+// Only the addends from the other row's first cell on are visited, so a short one costs little.
+fn Row.minus(take self, other: Row, factor: u32, edit budget: Budget) -> Row {
+  var equation = take @equation
+  start = equation.addends.partition_point(addend => addend.cell < other.first_cell())
+  var tail = equation.addends.split_off(start)
+  for addend in other.equation.addends {
+    tail.push(Addend { ..addend, weight: u32(0) -% factor *% addend.weight })
   }
 
-  @equation.target = @equation.target -% factor *% other.equation.target
-  @first = min(@first, other.first)
-  @is_implied = true
+  budget.spend(tail.size)
+  equation.addends.append(combined(tail))
+  equation.target = equation.target -% factor *% other.equation.target
+  Row { equation, is_implied: true }
 }
 
 fn Row.multiply(edit self, factor: u32) {
-  for edit weight in @equation.weights { weight = weight *% factor }
+  for edit addend in @equation.addends { addend.weight = addend.weight *% factor }
+  @equation.addends.retain(addend => addend.weight != 0)
   @equation.target = @equation.target *% factor
 }
 
@@ -89,15 +95,13 @@ pub fn odd_inverse(odd: u32) -> u32 {
 
 // The lowest bit that a sum's cells can change has no carry into it, so it's an XOR condition too.
 pub fn parity(equation: SumEquation, cells: [Cell]) -> XorEquation? {
-  twos = try equation.weights.map(weight => weight.trailing_zeros()).min()
-  if twos == 32 { return none }
-
+  twos = try equation.addends.map(addend => addend.weight.trailing_zeros()).min()
   var toggles = List<Toggle>()
-  for index, cell in cells {
-    if equation.weights[index].trailing_zeros() != twos { continue }
+  for addend in equation.addends {
+    if addend.weight.trailing_zeros() != twos { continue }
     var by_bit = [u32(0); 8]
-    by_bit[cell.shift()] = 1
-    toggles.push(Toggle { cell: index, by_bit })
+    by_bit[cells[addend.cell].shift()] = 1
+    toggles.push(Toggle { cell: addend.cell, by_bit })
   }
 
   XorEquation { toggles, target: (equation.target >> twos) & 1 }

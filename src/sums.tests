@@ -1,13 +1,20 @@
 import random
 
-fn implied_by(equations: [SumEquation]) -> List<SumEquation> {
-  var budget = Budget.new(1 << 40, MonotonicTime.distant_future())
-  with_implied(equations, equations[0].weights.size, edit budget)[equations.size..].map(it => it)
+const max_cells = 6
+
+fn sum_of(weights: [u32], target: u32) -> SumEquation {
+  addends = List.filled_by(weights.size, cell => Addend { cell, weight: weights[cell] })
+  SumEquation { addends: combined(addends), target }
 }
 
-fn total_of(weights: [u32], changes: [u32]) -> u32 {
+fn implied_by(equations: [SumEquation]) -> List<SumEquation> {
+  var budget = Budget.new(1 << 40, MonotonicTime.distant_future())
+  with_implied(equations, max_cells, edit budget)[equations.size..].map(it => it)
+}
+
+fn total_of(addends: [Addend], changes: [u32]) -> u32 {
   var total = u32(0)
-  for cell, weight in weights { total = total +% weight *% changes[cell] }
+  for addend in addends { total = total +% addend.weight *% changes[addend.cell] }
   total
 }
 
@@ -16,29 +23,28 @@ fn random_weight(edit rng: random.Rng) -> u32 {
 }
 
 test "two sums that end on the same cell leave their difference to the others" {
-  whole = SumEquation { weights: [1, 1, 1], target: 12 }
-  tail = SumEquation { weights: [0, 0, 1], target: 5 }
-  expect implied_by([whole, tail]) == [SumEquation { weights: [1, 1, 0], target: 7 }]
+  whole = sum_of([1, 1, 1], target: 12)
+  tail = sum_of([0, 0, 1], target: 5)
+  expect implied_by([whole, tail]) == [sum_of([1, 1, 0], target: 7)]
 }
 
 test "sums that contradict each other imply an equation with no cells" {
-  left = SumEquation { weights: [1, 0], target: 2 }
-  right = SumEquation { weights: [0, 1], target: 4 }
-  expect implied_by([left, right, SumEquation { weights: [1, 1], target: 10 }])
-    .has(SumEquation { weights: [0, 0], target: 4 })
+  left = sum_of([1, 0], target: 2)
+  right = sum_of([0, 1], target: 4)
+  expect implied_by([left, right, sum_of([1, 1], target: 10)]).has(sum_of([0, 0], target: 4))
 }
 
 test "a solution of the sums meets all that they imply, and their parities" (seed: u32) {
   var rng = random.new(seed)
-  changes = List.filled_by(1 + rng.below(6), _ => u32(rng.below(256)))
+  changes = List.filled_by(1 + rng.below(max_cells), _ => u32(rng.below(256)))
   cells = changes.map(_ => Cell { address: 0, value: 0, mask: 0xff })
   given = List.filled_by(1 + rng.below(5), _ => {
-    weights = changes.map(_ => random_weight(edit rng))
-    SumEquation { weights, target: total_of(weights, changes) }
+    addends = sum_of(changes.map(_ => random_weight(edit rng)), target: 0).addends
+    SumEquation { addends, target: total_of(addends, changes) }
   })
 
   for equation in given + implied_by(given) {
-    expect total_of(equation.weights, changes) == equation.target
+    expect total_of(equation.addends, changes) == equation.target
     if parity(equation, cells) is some(condition) {
       expect condition.toggles.sum(toggle => changes[toggle.cell] & 1) % 2 == condition.target
     }
