@@ -11,8 +11,11 @@ pub data Unsolved {
   // These are the checks that failed in the given ROM, and that no patch was found for.
   unsatisfied: List<Goal> = [],
 
-  // Each of these names checks that can't all pass. If there are none, time ran out.
+  // Each of these names checks that can't all pass.
   conflicts: List<List<Text>> = [],
+
+  // These name the unsatisfied checks whose search was still going when time ran out.
+  timed_out: List<Text> = [],
 }
 
 pub type Outcome = already_passes | balanced(List<u8>) | unsolved(Unsolved)
@@ -71,12 +74,17 @@ fn explain(searches: [Rounds], rom: [u8], spares: [Spare], deadline: MonotonicTi
 
   var unsolved = Unsolved {}
   for search in searches {
-    if search.finding is :solved(_) { continue }
-    unsolved.unsatisfied.append(search.group.goals.filter(goal => not goal.is_met()))
-    if search.finding is :impossible {
-      conflict = shrinking.smaller_conflict(search.group.goals, rom, spares, deadline)
-      unsolved.conflicts.push(conflict.map(goal => goal.check.name))
+    failing = search.group.goals.filter(goal => not goal.is_met())
+    match search.finding {
+      :solved(_) => continue
+      :undecided => unsolved.timed_out.append(failing.map(goal => goal.check.name))
+      :impossible => {
+        conflict = shrinking.smaller_conflict(search.group.goals, rom, spares, deadline)
+        unsolved.conflicts.push(conflict.map(goal => goal.check.name))
+      }
     }
+
+    unsolved.unsatisfied.append(failing)
   }
 
   unsolved

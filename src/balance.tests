@@ -46,6 +46,7 @@ test "the outcome is the one that trying every setting gives" (seed: u32) {
     }
     :unsolved(unsolved) => {
       expect not unsolved.conflicts.is_empty() and not unsolved.unsatisfied.is_empty()
+      expect unsolved.timed_out.is_empty()
       expect unsolved.unsatisfied.all(goal => not model.passes(goal.check, puzzle.rom))
       for names in unsolved.conflicts {
         named = puzzle.checks.filter(check => names.has(check.name))
@@ -96,6 +97,7 @@ test "a timeout isn't called impossible, whenever it comes" with Clock = FakeClo
   var limit = 0ms
   while balance(job, Clock.monotonic() + limit) is :unsolved(unsolved) {
     expect unsolved.conflicts.is_empty() and unsolved.unsatisfied.size == 1
+    expect unsolved.timed_out == ["a"]
     limit += 1ms
   }
 

@@ -64,7 +64,7 @@ test "a timeout has its own words and exit code, and writes nothing" with scenar
   with_checks(needs_one_more, () => {
     stdout = """
       unsatisfied: boot computes 0xca but expects 0xcb
-      timed out: a patch may still exist, so try more spare bytes or a longer --time-limit
+      timed out: a patch may still exist for boot, so try more spare bytes or a longer --time-limit
 
       """
 

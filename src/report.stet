@@ -31,13 +31,13 @@ fn unsolved_text(unsolved: Unsolved) -> Text {
   }
 
   for names in unsolved.conflicts {
-    lines.add("impossible: no setting of the spare bits passes {listed(names)}\n")
+    together = if names.size > 1 { " together" } else { "" }
+    lines.add("impossible: no setting of the spare bits passes {listed(names)}{together}\n")
   }
 
-  if unsolved.conflicts.is_empty() {
-    lines.add(
-      "timed out: a patch may still exist, so try more spare bytes or a longer --time-limit\n"
-    )
+  if not unsolved.timed_out.is_empty() {
+    lines.add("timed out: a patch may still exist for {listed(unsolved.timed_out)}")
+    lines.add(", so try more spare bytes or a longer --time-limit\n")
   }
 
   lines
@@ -46,5 +46,5 @@ fn unsolved_text(unsolved: Unsolved) -> Text {
 fn listed(names: [Text]) -> Text {
   last = names.size - 1
   if last == 0 { return names[0] }
-  "{names[..last].join(", ")} and {names[last]} together"
+  "{names[..last].join(", ")} and {names[last]}"
 }
