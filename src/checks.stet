@@ -8,7 +8,9 @@ pub fn Span.has(self, address: Int) -> Bool { @start <= address < @end }
 
 pub fn Span.overlaps(self, other: Span) -> Bool { @start < other.end and other.start < @end }
 
-pub type WordSize = Int where 1 <= it <= 4  // in bytes
+pub const max_word_size = 4  // in bytes
+
+pub type WordSize = Int where 1 <= it <= max_word_size
 pub type ByteOrder = big | little
 
 // What's done to a sum before it's compared.

@@ -3,7 +3,7 @@
 // If a check's stored value is all spare and no other check depends on it, the check can be mended
 // last, whatever else has changed. Setting it aside may free the checks whose values it covers, and
 // so on. What's left has to be solved, and setting the rest aside loses none of its solutions.
-import ./checks { Check, Span }
+import ./checks { Check, Span, max_word_size }
 
 // Both lists hold positions in the list of checks.
 pub data Plan {
@@ -12,22 +12,20 @@ pub data Plan {
 }
 
 pub fn plan(checks: [Check], permitted: [u8]) -> Plan {
-  // A check is held back once by each check that depends on its stored value.
-  var holds_back = List.filled(checks.size, List<Size>()), hold_counts = List.filled(checks.size, 0)
-  var ready = List<Size>()
+  // A check is held back once by each span that depends on its stored value.
+  slots = spare_slots(checks, permitted)
+  var holds_back = List<List<Size>>(), hold_counts = List.filled(checks.size, 0)
   for index, check in checks {
-    stored = check.stored_span() else continue
-    if permitted[stored.start..stored.end].any(mask => mask != 0xff) { continue }
-    for other_index, other in checks {
-      if covers(other, stored) or (other_index != index and is_stored_in(other, stored)) {
-        holds_back[other_index].push(index)
-        hold_counts[index] += 1
-      }
+    var held = check.spans.flat_map(span => stored_in(span, slots))
+    if check.stored_span() is some(own) {
+      held.append(stored_in(own, slots).filter(other => other != index))
     }
 
-    if hold_counts[index] == 0 { ready.push(index) }
+    for other in held { hold_counts[other] += 1 }
+    holds_back.push(held)
   }
 
+  var ready = slots.map(slot => slot.check).filter(index => hold_counts[index] == 0)
   var to_store = List<Size>(), is_set_aside = List.filled(checks.size, false)
   while ready.pop() is some(index) {
     to_store.push(index)
@@ -59,8 +57,26 @@ pub fn Plan.store_values(self, checks: [Check], edit rom: [u8]) {
   }
 }
 
-fn covers(check: Check, bytes: Span) -> Bool { check.spans.any(span => span.overlaps(bytes)) }
+// Where the check at this position stores its value.
+data Slot { check: Size, span: Span }
 
-fn is_stored_in(check: Check, bytes: Span) -> Bool {
-  check.stored_span() is some(stored) and stored.overlaps(bytes)
+// Returns the slots that are all spare, in the order of their addresses.
+fn spare_slots(checks: [Check], permitted: [u8]) -> List<Slot> {
+  var slots = List<Slot>()
+  for index, check in checks {
+    span = check.stored_span() else continue
+    if permitted[span.start..span.end].all(mask => mask == 0xff) {
+      slots.push(Slot { check: index, span })
+    }
+  }
+
+  slots.sort_by_int(slot => slot.span.start)
+  slots
+}
+
+// Returns the checks whose slots overlap the span.
+fn stored_in(span: Span, slots: [Slot]) -> List<Size> {
+  first = slots.partition_point(slot => slot.span.start + max_word_size <= span.start)
+  end = slots.partition_point(slot => slot.span.start < span.end)
+  slots[first..end].filter(slot => slot.span.overlaps(span)).map(slot => slot.check)
 }

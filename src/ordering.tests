@@ -38,6 +38,12 @@ test "a check has to be solved if storing its value would upset a check" {
   expect plan_for("spare 8-9\ncheck a sum8 over 9 at 8\ncheck b sum8 over 8 at 9") == both
 }
 
+test "reading any one byte of a stored value holds it back" {
+  address = each(0..16)
+  order = plan_for("spare 8-11\ncheck a sum32 over 0-7 at 8\ncheck b sum8 over {address} equals 0")
+  expect order.to_store.is_empty() == (8 <= address <= 11)
+}
+
 test "a value that isn't all spare isn't simply stored" {
   spare = each("spare 8", "spare 8-9 mask 0x7f", "spare 8-9\nkeep 9")
   expect plan_for("check a sum16 over 0-7 at 8\n{spare}") == Plan { to_solve: [0], to_store: [] }
