@@ -12,3 +12,11 @@
 4. A ROM that already passes is left alone.
 5. "Impossible" means that no setting of the spare bits passes. Running out of time is never called that.
 6. My input files are never changed, and the output is never left half written.
+
+## Other rules
+- If the ROM already passes, `--out` gets an exact copy. If no patch is found, a file that's already there is left as it was.
+- The masks of overlapping `spare` lines add up. A byte that a check's ranges list twice is read twice.
+- A description with no checks is refused, since any ROM would pass it. So are a repeated name, a range that ends in part of a word, and an original of another size.
+- A failing check isn't listed as unsatisfied if it can be mended apart from those that are. No partial patch is printed.
+- If some checks are impossible and others time out, the report names each kind separately, and the exit code is 1.
+- The same inputs give the same patch, unless the time limit cuts its shrinking short. It's then still right, but may be larger. In the same way, a conflict may name more checks than it needs to.

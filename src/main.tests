@@ -28,6 +28,32 @@ test "prints the patch, and writes the ROM only if it's asked to" with scenarios
   })
 }
 
+test "the example in README.md" with scenarios {
+  checks = """
+    check program sum16 over 0x00-0x2f at 0x30
+    check parity  xor8  over 0x00-0x3f equals 0
+    check whole   crc16 over 0x00-0x3f equals 0x1d0f poly 0x1021 init 0xffff
+    spare 0x30-0x31   # the stored sum
+    spare 0x38-0x3f   # padding
+    """
+
+  stdout = """
+    0x0030: 20 -> 09
+    0x0031: 20 -> cd
+    0x0039: 20 -> 38
+    0x003a: 20 -> fe
+    0x003b: 20 -> 39
+    balanced: every check passes with 5 bytes changed
+
+    """
+
+  with_checks(checks, () => {
+    write_file("rom", "COMET ALLEY: 5 BALLS PER GAME".pad_end(64))
+    expect run_command("rom checks -o out") == CommandResult { stdout }
+    expect run_command("out checks").stdout == "unchanged: every check already passes\n"
+  })
+}
+
 test "a ROM that already passes is left alone" with scenarios {
   with_checks("check boot sum8 over 0-7 equals 0xca\nspare 0-7", () => {
     expect run_command("rom checks -o out")
