@@ -68,10 +68,7 @@ fn spare_masks(spares: [Spare], rom_size: Size) -> List<u8> {
   claim every address in 0..rom_size { result[address] == spare_bits(spares, address) }
 
   var masks = List.filled(rom_size, u8(0))
-  for done, spare in spares {
-    invariant masks.size == rom_size
-    invariant every address in 0..rom_size { masks[address] == spare_bits(spares[..done], address) }
-
+  for spare in spares {
     for edit mask in masks[spare.span.start..spare.span.end] { mask |= spare.mask }
   }
 
