@@ -32,9 +32,9 @@ fn patch_size(text: Str) -> Int {
   count
 }
 
-test "the outcome is the one that trying every setting gives" (seed: u32) {
+test "the outcome is the one that trying every setting gives" (seed: u32, shape: model.Shape) {
   var rng = random.new(seed)
-  puzzle = model.small_puzzle(edit rng)
+  puzzle = model.small_puzzle(edit rng, shape)
   passed_before = puzzle.checks.all(check => model.passes(check, puzzle.rom))
   match balance(job_of(puzzle), MonotonicTime.distant_future()) {
     :already_passes => expect passed_before

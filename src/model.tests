@@ -65,14 +65,31 @@ pub fn random_check(edit rng: random.Rng, name: Str, rom_size: Int, max_size: In
   size = 1 + rng.below(max_size)
   modulus = 1 << (8 * size)
   word_size = if rng.chance(0.3) { size } else { 1 }
-  (formula, step) = match rng.below(4) {
-    0 | 1 => (Formula.sum(Sum { word_size, finish: Finish.all[rng.below(3)] }), word_size)
-    2 => (Formula.xor, size)
+  formula = match rng.below(4) {
+    0 | 1 => Formula.sum(Sum { word_size, finish: Finish.all[rng.below(3)] })
+    2 => Formula.xor
     else => {
       poly = u32(rng.below(modulus))
       xor_out = u32(rng.below(modulus))
-      (Formula.crc(Crc { poly, is_reflected: rng.chance(0.5), xor_out }), 1)
+      Formula.crc(Crc { poly, is_reflected: rng.chance(0.5), xor_out })
     }
+  }
+
+  check_with(edit rng, name, formula, size, rom_size)
+}
+
+fn check_with(
+  edit rng: random.Rng,
+  name: Str,
+  formula: Formula,
+  size: Int,
+  rom_size: Int,
+) -> Check {
+  modulus = 1 << (8 * size)
+  step = match formula {
+    :sum(sum) => sum.word_size
+    :xor => size
+    :crc(_) => 1
   }
 
   var spans = List<Span>()
@@ -113,9 +130,12 @@ pub fn can_pass(checks: [Check], rom: [u8], permitted: [u8]) -> Bool {
   false
 }
 
-// Makes a random check that this ROM passes. It sets `init` or `xor_out` to suit a stored value.
 pub fn passing_check(edit rng: random.Rng, name: Str, rom: [u8], max_size: Int) -> Check {
-  var check = random_check(edit rng, name, rom.size, max_size)
+  suited_to(rom, random_check(edit rng, name, rom.size, max_size))
+}
+
+// Sets the expected value so that this ROM passes, or `init` or `xor_out` if that value is stored.
+fn suited_to(rom: [u8], take check: Check) -> Check {
   computed = checksum(check, rom)
   :stored(start) = check.expected else return Check { ..check, expected: :constant(u32(computed)) }
   stored = number(rom[start..start + check.size], check.order)
@@ -133,20 +153,60 @@ pub fn passing_check(edit rng: random.Rng, name: Str, rom: [u8], max_size: Int) 
 
 pub data Puzzle { rom: List<u8>, permitted: List<u8>, checks: List<Check> }
 
+// Narrow checks often pass by chance, so they give many solutions. Wide ones seldom have a second.
+pub table Shape | rom_size: Int | max_size: Int | max_bits: Int {
+  narrow        | 6             | 2             | 10
+  wide          | 8             | 4             | 14
+}
+
 // Makes a puzzle that's small enough for `can_pass`. It starts from a ROM that passes, and
 // scrambles the permitted bits. Half of the time it flips one more bit, which often leaves no
 // solution.
-pub fn small_puzzle(edit rng: random.Rng) -> Puzzle {
-  var rom = rng.bytes(6), permitted = List.filled(6, u8(0))
-  checks = List.filled_by(1 + rng.below(4), i => passing_check(edit rng, "c{i}", rom, max_size: 2))
+pub fn small_puzzle(edit rng: random.Rng, shape: Shape) -> Puzzle {
+  var rom = rng.bytes(shape.rom_size), permitted = List.filled(shape.rom_size, u8(0))
+  count = 1 + rng.below(4)
+  checks = List.filled_by(count, i => passing_check(edit rng, "c{i}", rom, shape.max_size))
   while rng.chance(0.9) {
     address = rng.below(rom.size)
     mask = [u8(0xff), 0x0f, 0x01, 0x80, 0x12, 0x2c][rng.below(6)] & ~permitted[address]
-    if permitted.sum(bits => bits.count_ones()) + mask.count_ones() > 10 { break }
+    if permitted.sum(bits => bits.count_ones()) + mask.count_ones() > shape.max_bits { break }
     permitted[address] |= mask
     rom[address] ^= mask & u8(rng.below(256))
   }
 
   if rng.chance(0.5) { rom[rng.below(rom.size)] ^= u8(1) << rng.below(8) }
   Puzzle { rom, permitted, checks }
+}
+
+pub data Planted { puzzle: Puzzle, solution: List<u8> }
+
+// Makes a puzzle with a known solution, and up to `max_spares` spare bytes. Half of its checks are
+// sums of 24- or 32-bit words. Bytes are often blank, so that a sum is at the end of its reach.
+pub fn planted_puzzle(edit rng: random.Rng, rom_size: Int, max_spares: Int) -> Planted {
+  solution = noise_and_blanks(edit rng, rom_size)
+  checks = List.filled_by(1 + rng.below(5), i => {
+    if rng.chance(0.5) {
+      return passing_check(edit rng, "c{i}", solution, max_size: 4)
+    }
+
+    size = 3 + rng.below(2)
+    formula = Formula.sum(Sum { word_size: size, finish: Finish.all[rng.below(3)] })
+    suited_to(solution, check_with(edit rng, "c{i}", formula, size, rom_size))
+  })
+
+  var rom = copy solution, permitted = List.filled(rom_size, u8(0))
+  blanked = noise_and_blanks(edit rng, rom_size)
+  for _ in 0..1 + rng.below(max_spares) {
+    address = rng.below(rom_size)
+    permitted[address] = if rng.chance(0.5) { 0xff } else { u8(1 + rng.below(255)) }
+    rom[address] = solution[address] ^ ((solution[address] ^ blanked[address]) & permitted[address])
+  }
+
+  Planted { puzzle: Puzzle { rom, permitted, checks }, solution }
+}
+
+fn noise_and_blanks(edit rng: random.Rng, size: Int) -> List<u8> {
+  blank = [u8(0), 0xff][rng.below(2)]
+  noise = [0.0, 0.2, 1.0, 1.0][rng.below(4)]
+  List.filled_by(size, _ => if rng.chance(noise) { u8(rng.below(256)) } else { blank })
 }

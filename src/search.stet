@@ -16,25 +16,7 @@ pub fn solve(take system: System, favorites: [u8], edit budget: Budget) -> List<
   // Running out of steps or time is never reported as "none".
   claim if succeeds { Budget.spend never failed }
 
-  cells = system.cells
-  all_sums = sums.with_implied(system.sums, cells.size, edit budget)
-  for equation in all_sums {
-    budget.spend(equation.addends.size)
-    if not is_in_reach(equation, cells) { return none }
-    if sums.parity(equation, cells) is some(condition) { system.xors.push(condition) }
-  }
-
-  solutions = try linear.solve(cells, system.xors, edit budget)
-  var search = Search {
-    guide: Guide.new(cells, solutions.freedoms, all_sums, edit budget),
-    lacks: all_sums.map(equation => equation.target),
-    forced: solutions.first_forced,
-    frames: List.filled(cells.size, Frame {}),
-    favorites,
-    cells,
-    solutions,
-  }
-
+  var search = try Search.new(system, favorites, edit budget)
   search.run(edit budget)
 }
 
@@ -69,6 +51,30 @@ type Search {
   lacks: List<u32>,  // what each sum still needs from the later cells
   forced: List<u64>,
   frames: List<Frame>,
+}
+
+// Returns none if the equations can be ruled out without a search.
+fn Search.new(take system: System, favorites: [u8], edit budget: Budget) -> Search? {
+  claim if succeeds { Budget.spend never failed }
+
+  cells = system.cells
+  all_sums = sums.with_implied(system.sums, cells.size, edit budget)
+  for equation in all_sums {
+    budget.spend(equation.addends.size)
+    if not is_in_reach(equation, cells) { return none }
+    if sums.parity(equation, cells) is some(condition) { system.xors.push(condition) }
+  }
+
+  solutions = try linear.solve(cells, system.xors, edit budget)
+  Search {
+    guide: Guide.new(cells, solutions.freedoms, all_sums, edit budget),
+    lacks: all_sums.map(equation => equation.target),
+    forced: solutions.first_forced,
+    frames: List.filled(cells.size, Frame {}),
+    favorites,
+    cells,
+    solutions,
+  }
 }
 
 fn Search.run(edit self, edit budget: Budget) -> List<u8>? {
