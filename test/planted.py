@@ -1,8 +1,9 @@
 #!/usr/bin/env python3
 """Tries small ROMs whose checks overlap in awkward ways."""
-from planting import CRC16, CRC32, FORMULAS, run
+from planting import CRC16, CRC32, run
 
 SIZE = 0x4000
+TANGLED_KINDS = ["sum8", "sum16", "sum16 words", "sum32", "xor8", CRC16, CRC32]
 
 
 def whole_rom(*kinds):
@@ -28,7 +29,7 @@ def tangled(check_count, spare_count, spare_size):
     def layout(rng):
         edges = range(0, SIZE + 1, SIZE // 32)
         checks = [
-            (rng.choice(list(FORMULAS)), *sorted(rng.sample(edges, 2))) for _ in range(check_count)
+            (rng.choice(TANGLED_KINDS), *sorted(rng.sample(edges, 2))) for _ in range(check_count)
         ]
         return checks, [(at + 8, spare_size, 0xFF) for at in rng.sample(edges[:-1], spare_count)]
 

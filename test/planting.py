@@ -12,6 +12,16 @@ import zlib
 
 CRC16 = "crc16 poly 0x1021 init 0xffff"
 CRC32 = "crc32 poly 0x04c11db7 init 0xffffffff xorout 0xffffffff reflected"
+
+
+def word_sum(size, order="big", sign=1):
+    def formula(data):
+        words = (int.from_bytes(data[at : at + size], order) for at in range(0, len(data), size))
+        return sign * sum(words) % 0x100**size
+
+    return formula
+
+
 FORMULAS = {
     "sum8": lambda data: sum(data) % 0x100,
     "sum16": lambda data: sum(data) % 0x10000,
@@ -20,6 +30,10 @@ FORMULAS = {
     "xor8": lambda data: functools.reduce(operator.xor, data),
     CRC16: lambda data: binascii.crc_hqx(data, 0xFFFF),
     CRC32: zlib.crc32,
+    "sum24 words": word_sum(3),
+    "sum24 words little negated": word_sum(3, "little", -1),
+    "sum32 words": word_sum(4),
+    "sum32 words little negated": word_sum(4, "little", -1),
 }
 
 
