@@ -43,6 +43,21 @@ fn main() -> u8 {
 }
 
 fn run(options: Options) -> Exit fails Failure {
+  // All that's printed is the report on a sound outcome, for the job that was loaded.
+  claim if succeeds {
+    any load(_) returned job {
+      any deliver(delivered, outcome, _) returned _ {
+        delivered == job
+          and outcome.is_sound(job)
+          and result == exit_for(outcome)
+          and io.printed() is some(printed)
+          and report.tells(printed, job, outcome)
+      }
+    }
+  }
+
+  claim before io.save(path, _) { is_no_input(path, options) }
+
   deadline = Clock.monotonic() + options.time_limit
   job = load(options) catch io.Error(e) { fail bad_input("{e}") }
   outcome = balance.balance(job, deadline)
@@ -61,6 +76,22 @@ fn exit_for(outcome: Outcome) -> Exit {
 }
 
 fn load(options: Options) -> Job {
+  claim if succeeds and options.out is some(out) { is_no_input(out.path(), options) }
+  claim if succeeds {
+    any io.read(path) returned rom { identical(path, options.rom.path()) and result.rom == rom }
+  }
+
+  // Whatever the description says, a byte that differs from the original can't change.
+  claim if succeeds and options.original is some(file) {
+    any io.read(path) returned original {
+      identical(path, file.path())
+        and original.size == result.rom.size
+        and every at, byte in original {
+          if byte != result.rom[at] { result.permitted[at] == 0 }
+        }
+    }
+  }
+
   if options.out is some(out) {
     for input in [options.rom, options.checks, options.original else options.rom] {
       if io.is_same_file(out.path(), input.path()) { fail bad_input("--out is one of the inputs") }
@@ -83,9 +114,33 @@ fn load(options: Options) -> Job {
   Job.new(rom, original, described)
 }
 
+spec fn is_no_input(path: Path, options: Options) -> Bool {
+  is_apart(path, options.rom)
+    and is_apart(path, options.checks)
+    and if options.original is some(original) { is_apart(path, original) }
+}
+
+spec fn is_apart(path: Path, input: cli.File) -> Bool {
+  io.is_same_file(path, input.path()) returned false
+}
+
 // The ROM is saved first, so that nothing is reported as balanced if it couldn't be written.
 fn deliver(job: Job, outcome: Outcome, out: Path?) {
   proved require outcome.is_sound(job)
+  claim if succeeds {
+    io.printed() is some(printed) and report.tells(printed, job, outcome)
+  }
+
+  // The ROM that's saved is the one that's reported, and it's saved whenever that was asked for.
+  claim before io.save(_, saved) {
+    if outcome is :balanced(rom) {
+      saved == rom
+    } else {
+      outcome is :already_passes and saved == job.rom
+    }
+  }
+
+  claim before io.write_stdout(_) { out is none or outcome is :unsolved(_) or io.save returned _ }
 
   if out is some(path) {
     match outcome {

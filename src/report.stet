@@ -3,6 +3,9 @@ import ./balance { Outcome, Unsolved }
 import ./job { Job }
 
 pub fn text(job: Job, outcome: Outcome) -> Text {
+  proved require if outcome is :balanced(rom) { rom.size == job.rom.size }
+  claim tells(result, job, outcome)
+
   match outcome {
     :already_passes => "unchanged: every check already passes\n"
     :balanced(rom) => patch_text(job.rom, rom)
@@ -10,10 +13,44 @@ pub fn text(job: Job, outcome: Outcome) -> Text {
   }
 }
 
+pub spec fn tells(printed: [u8], job: Job, outcome: Outcome) -> Bool {
+  match outcome {
+    :already_passes => printed == "unchanged: every check already passes\n"
+    :balanced(rom) => is_patch(printed, job.rom, rom)
+    :unsolved(_) => true
+  }
+}
+
+// A patch has a line for each byte that differs, in order, and then only their count.
+spec fn is_patch(printed: [u8], before: [u8], after: [u8]) -> Bool {
+  if before.size != after.size { return false }
+  count = range_list(0, after.size).count(at => before[at] != after[at])
+  summary = "balanced: every check passes with {count.with_noun("byte", "bytes")} changed\n"
+  printed == patch_lines(before, after, after.size) + summary.bytes
+}
+
+// The lines for the addresses below `end`.
+spec fn patch_lines(before: [u8], after: [u8], end: Int) -> [u8] {
+  require end <= before.size, end <= after.size
+
+  if end <= 0 { return [] }
+  at = end - 1
+  earlier = patch_lines(before, after, at)
+  if before[at] == after[at] { return earlier }
+  digits = (before.size - 1).hex(4).size
+  earlier + "0x{at.hex(digits)}: {before[at].hex(2)} -> {after[at].hex(2)}\n".bytes
+}
+
 fn patch_text(before: [u8], after: [u8]) -> Text {
+  proved require before.size == after.size
+  claim is_patch(result, before, after)
+
   digits = (before.size - 1).hex(4).size
   var lines = "", count = 0
   for address, byte in after {
+    invariant lines == patch_lines(before, after, address)
+    invariant count == range_list(0, address).count(at => before[at] != after[at])
+
     if byte == before[address] { continue }
     lines.add("0x{address.hex(digits)}: {before[address].hex(2)} -> {byte.hex(2)}\n")
     count += 1
