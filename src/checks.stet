@@ -1,5 +1,8 @@
 // A ROM's self-tests, and how each one is computed.
+part proofs/checks
+
 import crc
+import ./checksums { Combining, Words, in_place }
 
 // The addresses from `start` up to, but not including, `end`.
 pub data Span { start: Size, end: Size } where start < end
@@ -63,6 +66,8 @@ pub fn Check.footprint(self) -> List<Span> {
 pub fn Check.passes(self, rom: [u8]) -> Bool { @computed_value(rom) == @expected_value(rom) }
 
 pub fn Check.expected_value(self, rom: [u8]) -> u32 {
+  claim result == checksums.expected(self, rom)
+
   match @expected {
     :constant(value) => value
     :stored(start) => {
@@ -77,8 +82,10 @@ pub fn Check.expected_value(self, rom: [u8]) -> u32 {
 }
 
 pub fn Check.computed_value(self, rom: [u8]) -> u32 {
+  claim if @formula is not :crc(_) { result == checksums.computed(self, rom) }
+
   value = match @formula {
-    :sum(sum) => @sum_value(sum, rom)
+    :sum(sum) => sum.finish.applied_to(@sum_total(sum, rom))
     :xor => @xor_value(rom)
     :crc(parameters) => @crc_register(parameters, rom) ^ parameters.xor_out
   }
@@ -108,29 +115,71 @@ pub fn reflect(value: u32, width: Int) -> u32 {
   value.reverse_bits() >> (32 - width)
 }
 
-fn Check.sum_value(self, sum: Sum, rom: [u8]) -> u32 {
-  var total = @init
-  for span in @spans {
-    for lane, subtotal in add_lanes(rom[span.start..span.end]) {
-      total = total +% (subtotal <<% @order.shift(lane, sum.word_size))
-    }
-  }
-
-  match sum.finish {
+fn Finish.applied_to(self, total: u32) -> u32 {
+  match self {
     :plain => total
     :negated => u32(0) -% total
     :inverted => ~total
   }
 }
 
-fn Check.xor_value(self, rom: [u8]) -> u32 {
+fn Check.sum_total(self, sum: Sum, rom: [u8]) -> u32 {
+  proved require @formula == :sum(sum)
+  claim result == checksums.total_after(self, rom, @spans.size)
+
   var total = @init
-  for span in @spans {
-    for lane, subtotal in xor_lanes(rom[span.start..span.end]) {
-      total ^= u32(subtotal) << @order.shift(lane, @size)
-    }
+  for done, span in @spans {
+    invariant total == checksums.total_after(self, rom, done)
+
+    total = add_words(total, rom[span.start..span.end], sum.word_size, @order)
   }
 
+  total
+}
+
+fn Check.xor_value(self, rom: [u8]) -> u32 {
+  proved require @formula == :xor
+  claim result == checksums.total_after(self, rom, @spans.size)
+
+  var total = @init
+  for done, span in @spans {
+    invariant total == checksums.total_after(self, rom, done)
+
+    total = xor_words(total, rom[span.start..span.end], @size, @order)
+  }
+
+  total
+}
+
+fn add_words(start: u32, bytes: [u8], size: WordSize, order: ByteOrder) -> u32 {
+  spec words = Words { combining: :adding, size, order }
+  claim result == checksums.words_after(words, start, bytes, bytes.size)
+
+  var total = start
+  for lane, subtotal in add_lanes(bytes) {
+    invariant total == merged(words, start, bytes, bytes.size, lane)
+
+    proof shift_is_worth(words, subtotal, lane)
+    total = total +% (subtotal <<% order.shift(lane, size))
+  }
+
+  proof merged_is_total(words, start, bytes, bytes.size)
+  total
+}
+
+fn xor_words(start: u32, bytes: [u8], size: WordSize, order: ByteOrder) -> u32 {
+  spec words = Words { combining: :xoring, size, order }
+  claim result == checksums.words_after(words, start, bytes, bytes.size)
+
+  var total = start
+  for lane, subtotal in xor_lanes(bytes) {
+    invariant total == merged(words, start, bytes, bytes.size, lane)
+
+    proof shift_is_worth(words, u32(subtotal), lane)
+    total ^= u32(subtotal) <<% order.shift(lane, size)
+  }
+
+  proof merged_is_total(words, start, bytes, bytes.size)
   total
 }
 
@@ -159,23 +208,37 @@ fn Check.crc_register(self, parameters: Crc, rom: [u8]) -> u32 {
 const lane_count = 96
 
 simd fn add_lanes(bytes: [u8]) -> [u32; lane_count] {
+  claim every lane in 0..lane_count { result[lane] == lane_after(:adding, bytes, lane, bytes.size) }
+
   var totals = [u32(0); lane_count], at = 0
   while at + lane_count <= bytes.size {
+    invariant at % lane_count == 0
+    invariant every lane in 0..lane_count { totals[lane] == lane_after(:adding, bytes, lane, at) }
+
+    proof lanes_take_row(:adding, bytes, at, lane_count)
     for lane in 0..lane_count { totals[lane] = totals[lane] +% u32(bytes[at + lane]) }
     at += lane_count
   }
 
+  proof lanes_take_row(:adding, bytes, at, bytes.size - at)
   for lane, byte in bytes[at..] { totals[lane] = totals[lane] +% u32(byte) }
   totals
 }
 
 simd fn xor_lanes(bytes: [u8]) -> [u8; lane_count] {
+  claim every lane in 0..lane_count { result[lane] == lane_after(:xoring, bytes, lane, bytes.size) }
+
   var totals = [u8(0); lane_count], at = 0
   while at + lane_count <= bytes.size {
+    invariant at % lane_count == 0
+    invariant every lane in 0..lane_count { totals[lane] == lane_after(:xoring, bytes, lane, at) }
+
+    proof lanes_take_row(:xoring, bytes, at, lane_count)
     for lane in 0..lane_count { totals[lane] ^= bytes[at + lane] }
     at += lane_count
   }
 
+  proof lanes_take_row(:xoring, bytes, at, bytes.size - at)
   for lane, byte in bytes[at..] { totals[lane] ^= byte }
   totals
 }

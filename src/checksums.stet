@@ -1,0 +1,130 @@
+// What each checksum is, a byte or a bit at a time. None of this is built. The code in `checks` is
+// proved to give the same values, so the two mustn't share any arithmetic.
+import ./checks { ByteOrder, Check, Crc, Span }
+
+pub spec fn holds(check: Check, rom: [u8]) -> Bool { computed(check, rom) == expected(check, rom) }
+
+pub spec fn expected(check: Check, rom: [u8]) -> Int {
+  match check.expected {
+    :constant(value) => Int(value)
+    :stored(start) => {
+      bytes = bytes_in(rom, start, start + check.size)
+      if check.order == :big { big_endian(bytes) } else { little_endian(bytes) }
+    }
+  }
+}
+
+pub spec fn computed(check: Check, rom: [u8]) -> Int {
+  total = Int(total_after(check, rom, check.spans.size))
+  modulus = 1 << (8 * check.size)
+  match check.formula {
+    :sum(sum) => match sum.finish {
+      :plain => total % modulus
+      :negated => (modulus - total % modulus) % modulus
+      :inverted => modulus - 1 - total % modulus
+    }
+    :xor => total % modulus
+    :crc(crc) => {
+      register = total_after(check, rom, check.spans.size)
+      output = if crc.is_reflected { mirrored(register, check.size) } else { register }
+      Int(output ^ crc.xor_out) % modulus
+    }
+  }
+}
+
+// The running total or the CRC's register, once the first `count` spans have been read.
+pub spec fn total_after(check: Check, rom: [u8], count: Int) -> u32 {
+  require count <= check.spans.size
+
+  if count <= 0 { return check.init }
+  earlier = total_after(check, rom, count - 1)
+  span = check.spans[count - 1]
+  bytes = bytes_in(rom, span.start, span.end)
+  match check.formula {
+    :sum(sum) => words_after(
+      Words { combining: :adding, size: sum.word_size, order: check.order },
+      earlier,
+      bytes,
+      bytes.size,
+    )
+    :xor => words_after(
+      Words { combining: :xoring, size: check.size, order: check.order },
+      earlier,
+      bytes,
+      bytes.size,
+    )
+    :crc(crc) => register_after(crc, check.size, earlier, bytes, bytes.size)
+  }
+}
+
+// A description never names a byte that's outside its ROM.
+pub spec fn bytes_in(rom: [u8], start: Int, end: Int) -> [u8] {
+  if 0 <= start <= end <= rom.size { rom[start..end] } else { [] }
+}
+
+pub type Combining = adding | xoring
+
+pub spec fn Combining.apply(self, a: u32, b: u32) -> u32 {
+  if self == :adding { a +% b } else { a ^ b }
+}
+
+pub data Words { combining: Combining, size: checks.WordSize, order: ByteOrder }
+
+// What a byte is worth at this offset from the start of the first word.
+pub spec fn Words.worth(self, byte: u32, offset: Int) -> u32 { in_place(byte, @place(offset)) }
+
+// The lowest byte of a word has place 0.
+pub spec fn Words.place(self, offset: Int) -> Int {
+  if @order == :little { offset % @size } else { @size - 1 - offset % @size }
+}
+
+pub spec fn in_place(byte: u32, place: Int) -> u32 {
+  match place {
+    0 => byte
+    1 => byte *% 0x100
+    2 => byte *% 0x1_0000
+    else => byte *% 0x100_0000
+  }
+}
+
+pub spec fn words_after(words: Words, start: u32, bytes: [u8], count: Int) -> u32 {
+  require count <= bytes.size
+
+  if count <= 0 { return start }
+  earlier = words_after(words, start, bytes, count - 1)
+  words.combining.apply(earlier, words.worth(u32(bytes[count - 1]), count - 1))
+}
+
+// This is the shift register by which catalogs of CRCs define them.
+pub spec fn register_after(
+  crc: Crc,
+  size: checks.WordSize,
+  start: u32,
+  bytes: [u8],
+  count: Int,
+) -> u32 {
+  require count <= bytes.size
+
+  if count <= 0 { return start }
+  byte = bytes[count - 1]
+  earlier = register_after(crc, size, start, bytes, count - 1)
+  fed(earlier, if crc.is_reflected { byte.reverse_bits() } else { byte }, crc.poly, size)
+}
+
+pub spec fn fed(register: u32, byte: u8, poly: u32, size: checks.WordSize) -> u32 {
+  shifted(register ^ (u32(byte) <<% (8 * size - 8)), poly, size, 8)
+}
+
+pub spec fn shifted(register: u32, poly: u32, size: checks.WordSize, bits: Int) -> u32 {
+  if bits <= 0 { return register }
+  shifted_once(shifted(register, poly, size, bits - 1), poly, size)
+}
+
+pub spec fn shifted_once(register: u32, poly: u32, size: checks.WordSize) -> u32 {
+  if (register >> (8 * size - 1)) & 1 == 1 { (register <<% 1) ^ poly } else { register <<% 1 }
+}
+
+// Reverses the bits of the lowest `size` bytes, and drops the rest.
+pub spec fn mirrored(value: u32, size: checks.WordSize) -> u32 {
+  value.reverse_bits() >> (32 - 8 * size)
+}
