@@ -1,4 +1,5 @@
 // Finds a ROM that passes every check, or says which checks stand in the way.
+import ./checksums
 import ./description { Spare }
 import ./equations { Goal }
 import ./groups
@@ -30,7 +31,7 @@ pub spec fn Outcome.is_sound(self, job: Job) -> Bool {
 
 pub fn balance(job: Job, deadline: MonotonicTime) -> Outcome {
   claim result.is_sound(job)
-  claim (result is :already_passes) == job.checks.all(check => check.passes(job.rom))
+  claim (result is :already_passes) == every check in job.checks { checksums.holds(check, job.rom) }
 
   if job.accepts(job.rom) { return :already_passes }
 

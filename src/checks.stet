@@ -2,7 +2,7 @@
 part proofs/checks
 
 import crc
-import ./checksums { Combining, Words, in_place }
+import ./checksums { Combining, Words, in_place, mirrored }
 
 // The addresses from `start` up to, but not including, `end`.
 pub data Span { start: Size, end: Size } where start < end
@@ -63,7 +63,11 @@ pub fn Check.footprint(self) -> List<Span> {
   spans
 }
 
-pub fn Check.passes(self, rom: [u8]) -> Bool { @computed_value(rom) == @expected_value(rom) }
+pub fn Check.passes(self, rom: [u8]) -> Bool {
+  claim result == checksums.holds(self, rom)
+
+  @computed_value(rom) == @expected_value(rom)
+}
 
 pub fn Check.expected_value(self, rom: [u8]) -> u32 {
   claim result == checksums.expected(self, rom)
@@ -82,14 +86,22 @@ pub fn Check.expected_value(self, rom: [u8]) -> u32 {
 }
 
 pub fn Check.computed_value(self, rom: [u8]) -> u32 {
-  claim if @formula is not :crc(_) { result == checksums.computed(self, rom) }
+  claim result == checksums.computed(self, rom)
 
   value = match @formula {
     :sum(sum) => sum.finish.applied_to(@sum_total(sum, rom))
     :xor => @xor_value(rom)
-    :crc(parameters) => @crc_register(parameters, rom) ^ parameters.xor_out
+    :crc(parameters) => {
+      reflected = @reflected_register(parameters, rom)
+      output = if parameters.is_reflected { reflected } else { reflect(reflected, @width()) }
+      proof reflect_mirrors(reflected, @size)
+      proof mirrors_back(checksums.total_after(self, rom, @spans.size), parameters.xor_out, @size)
+      output ^ parameters.xor_out
+    }
   }
 
+  proof mask_is_modulus(value, @size)
+  proof finishes(checksums.total_after(self, rom, @spans.size), @size)
   value & low_bits(@width())
 }
 
@@ -183,24 +195,59 @@ fn xor_words(start: u32, bytes: [u8], size: WordSize, order: ByteOrder) -> u32 {
   total
 }
 
-fn Check.crc_register(self, parameters: Crc, rom: [u8]) -> u32 {
-  if parameters.is_reflected {
-    tables = crc.Crc.of(reflect(parameters.poly, @width()))
-    var register = reflect(@init, @width())
-    for span in @spans {
-      register = tables.update_raw(register, rom[span.start..span.end])
-    }
+// Of std's CRCs, only the reflected `update_portable` is proved for any polynomial. So the other
+// kind uses it too, on bytes that are reversed.
+fn Check.reflected_register(self, parameters: Crc, rom: [u8]) -> u32 {
+  proved require @formula == :crc(parameters)
+  claim result == mirrored(checksums.total_after(self, rom, @spans.size), @size)
 
-    register
-  } else {
-    tables = crc.HighCrc.of(parameters.poly, @width())
-    var register = @init
-    for span in @spans {
-      register = tables.update_raw(register, rom[span.start..span.end])
-    }
+  tables = crc.Crc.of(reflect(parameters.poly, @width()))
+  var register = reflect(@init, @width())
+  proof reflect_mirrors(parameters.poly, @size)
+  proof reflect_mirrors(@init, @size)
+  for done, span in @spans {
+    invariant register == mirrored(checksums.total_after(self, rom, done), @size)
 
-    register
+    bytes = rom[span.start..span.end]
+    spec earlier = checksums.total_after(self, rom, done)
+    proof registers_mirror(parameters, @size, earlier, bytes, bytes.size)
+    prove checksums.total_after(self, rom, done + 1)
+      == checksums.register_after(parameters, @size, earlier, bytes, bytes.size)
+    register = update(tables, register, bytes, parameters.is_reflected)
   }
+
+  register
+}
+
+fn update(tables: crc.Crc, start: u32, bytes: [u8], is_reflected: Bool) -> u32 {
+  proved require tables.has_valid_tables()
+  claim result
+    == crc.Crc.register_after(start, tables.polynomial(), as_fed(bytes, is_reflected), bytes.size)
+
+  if is_reflected { return tables.update_portable(start, bytes) }
+  var register = start, at = 0
+  while at < bytes.size {
+    invariant register
+      == crc.Crc.register_after(start, tables.polynomial(), as_fed(bytes, false), at)
+
+    end = min(at + reversal_size, bytes.size)
+    piece = reverse_each(bytes[at..end])
+    proof piece_continues(start, tables.polynomial(), as_fed(bytes, false), at, piece, end - at)
+    register = tables.update_portable(register, piece)
+    at = end
+  }
+
+  register
+}
+
+const reversal_size = 4096  // This many bytes stay in the processor's cache.
+
+simd fn reverse_each(bytes: [u8]) -> List<u8> {
+  claim result == bytes.map(byte => byte.reverse_bits())
+
+  var reversed = copy bytes
+  for edit byte in reversed { byte = byte.reverse_bits() }
+  reversed
 }
 
 // Bytes are combined in vector lanes. Every word size divides this count, so all the bytes in a

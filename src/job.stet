@@ -1,6 +1,7 @@
 // What the restorer asked for, and the final test of any answer. The solver only proposes a ROM:
 // whether it's used is decided here.
 import ./checks { Check, Span }
+import ./checksums
 import ./description { Description, Spare }
 
 pub type Job {
@@ -29,7 +30,8 @@ pub fn Job.new(rom: [u8], original: [u8], description: Description) -> Job {
 // Recomputes every check from the candidate's bytes, with nothing kept from the search.
 pub fn Job.accepts(self, candidate: [u8]) -> Bool {
   claim result
-    == (@differs_as_permitted(candidate) and every check in @checks { check.passes(candidate) })
+    == (@differs_as_permitted(candidate)
+      and every check in @checks { checksums.holds(check, candidate) })
 
   // A byte with no permitted bits, such as one of the restorer's own, is kept exactly.
   claim if result {

@@ -121,3 +121,84 @@ proof fn merged_is_total(words: Words, start: u32, bytes: [u8], count: Int) {
 proof fn shift_is_worth(words: Words, value: u32, offset: Size) {
   claim value <<% words.order.shift(offset, words.size) == words.worth(value, offset)
 }
+
+// The bytes that std's CRC is given.
+spec fn as_fed(bytes: [u8], is_reflected: Bool) -> [u8] {
+  if is_reflected { bytes } else { bytes.map(byte => byte.reverse_bits()) }
+}
+
+proof fn reflect_mirrors(value: u32, size: WordSize) {
+  claim reflect(value, 8 * size) == mirrored(value, size)
+}
+
+proof fn mirrors_back(value: u32, xor_out: u32, size: WordSize) {
+  claim (mirrored(mirrored(value, size), size) ^ xor_out) & low_bits(8 * size)
+    == (value ^ xor_out) & low_bits(8 * size) by bits
+  claim (value ^ xor_out) & low_bits(8 * size) == Int(value ^ xor_out) % (1 << (8 * size))
+
+  mask_is_modulus(value ^ xor_out, size)
+}
+
+proof fn mask_is_modulus(value: u32, size: WordSize) {
+  claim value & low_bits(8 * size) == Int(value) % (1 << (8 * size)) by { cases size }
+}
+
+proof fn finishes(total: u32, size: WordSize) {
+  spec modulus = 1 << (8 * size)
+  claim Int(u32(0) -% total) % modulus == (modulus - Int(total) % modulus) % modulus by {
+    cases size
+  }
+
+  claim Int(~total) % modulus == modulus - 1 - Int(total) % modulus by { cases size }
+}
+
+proof fn piece_continues(start: u32, poly: u32, whole: [u8], at: Int, piece: [u8], count: Int) {
+  require 0 <= at, 0 <= count <= piece.size, at + count <= whole.size
+  require every i in 0..count { piece[i] == whole[at + i] }
+  claim crc.Crc.register_after(crc.Crc.register_after(start, poly, whole, at), poly, piece, count)
+    == crc.Crc.register_after(start, poly, whole, at + count)
+
+  if count > 0 { piece_continues(start, poly, whole, at, piece, count - 1) }
+}
+
+proof fn shift_mirrors(register: u32, poly: u32, size: WordSize) {
+  claim mirrored(checksums.shifted_once(register, poly, size), size)
+      == crc.Crc.shift_one_bit(mirrored(register, size), mirrored(poly, size)) by {
+    cases size
+  }
+}
+
+proof fn shifts_mirror(register: u32, poly: u32, size: WordSize, bits: Int) {
+  claim mirrored(checksums.shifted(register, poly, size, bits), size)
+    == crc.Crc.shift_bits(mirrored(register, size), mirrored(poly, size), bits)
+
+  if bits > 0 {
+    shifts_mirror(register, poly, size, bits - 1)
+    shift_mirrors(checksums.shifted(register, poly, size, bits - 1), poly, size)
+  }
+}
+
+proof fn byte_mirrors(register: u32, byte: u8, size: WordSize) {
+  claim mirrored(register ^ (u32(byte) <<% (8 * size - 8)), size)
+    == mirrored(register, size) ^ u32(byte.reverse_bits()) by bits
+  claim byte.reverse_bits().reverse_bits() == byte by bits
+}
+
+// std's register is the mirror image of a catalog's.
+proof fn registers_mirror(parameters: Crc, size: WordSize, start: u32, bytes: [u8], count: Int) {
+  require 0 <= count <= bytes.size
+
+  spec input = as_fed(bytes, parameters.is_reflected)
+  claim mirrored(checksums.register_after(parameters, size, start, bytes, count), size)
+    == crc.Crc.register_after(mirrored(start, size), mirrored(parameters.poly, size), input, count)
+
+  if count > 0 {
+    registers_mirror(parameters, size, start, bytes, count - 1)
+    earlier = checksums.register_after(parameters, size, start, bytes, count - 1)
+    read = bytes[count - 1]
+    byte = if parameters.is_reflected { read.reverse_bits() } else { read }
+    byte_mirrors(earlier, read, size)
+    byte_mirrors(earlier, byte, size)
+    shifts_mirror(earlier ^ (u32(byte) <<% (8 * size - 8)), parameters.poly, size, 8)
+  }
+}
