@@ -1,8 +1,7 @@
 // Finds a ROM that passes every check, or says which checks stand in the way.
 import ./checksums
-import ./description { Spare }
 import ./equations { Goal }
-import ./groups
+import ./groups { Spares }
 import ./job { Job }
 import ./ordering
 import ./rounds { Rounds }
@@ -37,7 +36,7 @@ pub fn balance(job: Job, deadline: MonotonicTime) -> Outcome {
 
   plan = ordering.plan(job.checks, job.permitted)
   goals = plan.to_solve.map(index => Goal.new(job.checks[index], job.rom))
-  spares = groups.spare_spans(job.permitted)
+  spares = Spares.new(job.permitted)
   var searches = List<Rounds>()
   for group in groups.split(goals, spares) {
     if not group.is_met() { searches.push(Rounds.new(group)) }
@@ -70,7 +69,7 @@ fn take_turns(edit searches: [Rounds], rom: [u8], deadline: MonotonicTime) {
   }
 }
 
-fn explain(searches: [Rounds], rom: [u8], spares: [Spare], deadline: MonotonicTime) -> Unsolved {
+fn explain(searches: [Rounds], rom: [u8], spares: Spares, deadline: MonotonicTime) -> Unsolved {
   claim (not result.conflicts.is_empty()) == searches.any(search => search.finding is :impossible)
 
   var unsolved = Unsolved {}

@@ -1,7 +1,7 @@
 import clock { FakeClock }
 import random
 import ./checks { Span }
-import ./description { Description }
+import ./description { Description, Spare }
 import ./model { Puzzle }
 
 fn job_of(puzzle: Puzzle) -> Job {

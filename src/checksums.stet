@@ -4,6 +4,33 @@ import ./checks { ByteOrder, Check, Crc, Span }
 
 pub spec fn holds(check: Check, rom: [u8]) -> Bool { computed(check, rom) == expected(check, rom) }
 
+pub spec fn reads(check: Check, address: Int) -> Bool {
+  (check.expected is :stored(start) and start <= address < start + check.size)
+    or any span in check.spans { span.start <= address < span.end }
+}
+
+// No other byte has a say in whether a check passes.
+pub proof fn only_reads_matter(check: Check, one: [u8], other: [u8]) {
+  require one.size == other.size
+  require every at in 0..one.size {
+    if reads(check, at) { one[at] == other[at] }
+  }
+
+  claim holds(check, one) == holds(check, other)
+
+  prove every span in check.spans {
+    bytes_in(one, span.start, span.end) == bytes_in(other, span.start, span.end)
+  }
+
+  prove every count in 0..check.spans.size + 1 {
+    total_after(check, one, count) == total_after(check, other, count)
+  }
+
+  prove if check.expected is :stored(start) {
+    bytes_in(one, start, start + check.size) == bytes_in(other, start, start + check.size)
+  }
+}
+
 pub spec fn expected(check: Check, rom: [u8]) -> Int {
   match check.expected {
     :constant(value) => Int(value)

@@ -3,6 +3,7 @@
 import graph
 import random
 import ./checks { Span }
+import ./checksums
 import ./description { Spare }
 import ./equations { Cell, Goal }
 
@@ -10,40 +11,108 @@ import ./equations { Cell, Goal }
 // positions in the group's list.
 data Run { span: Span, mask: u8, goals: List<Size> = [] }
 
-// A group's runs hold every spare byte that any of its checks depends on.
 pub type Group { pub readonly goals: List<Goal> = [], runs: List<Run> = [] }
 
-// Lists the permitted bits as spans that are in order and don't overlap.
-pub fn spare_spans(permitted: [u8]) -> List<Spare> {
-  var spares = List<Spare>(), start = 0
+// The group's runs hold every spare byte that any of its checks reads, with that byte's mask.
+pub spec fn Group.is_whole(self, permitted: [u8]) -> Bool {
+  (every run in @runs { has_mask(run.span, run.mask, permitted) })
+    and every goal in @goals { runs_cover(@runs, goal, permitted) }
+}
+
+spec fn runs_cover(runs: [Run], goal: Goal, permitted: [u8]) -> Bool {
+  every address in 0..permitted.size {
+    if matters(address, goal, permitted) {
+      any run in runs { run.span.has(address) }
+    }
+  }
+}
+
+spec fn matters(address: Int, goal: Goal, permitted: [u8]) -> Bool {
+  0 <= address < permitted.size and permitted[address] != 0 and checksums.reads(goal.check, address)
+}
+
+spec fn has_mask(span: Span, mask: u8, permitted: [u8]) -> Bool {
+  span.end <= permitted.size
+    and every address in span.start..span.end { permitted[address] == mask }
+}
+
+// The spans are in order, don't overlap, and hold just the permitted bits that are below `end`.
+spec fn lists_below(spans: [Spare], permitted: [u8], end: Int) -> Bool {
+  (every spare in spans {
+    spare.span.end <= end and has_mask(spare.span, spare.mask, permitted)
+  })
+    and (every j in 0..spans.size {
+      every i in 0..j { spans[i].span.end <= spans[j].span.start }
+    })
+    and every address in 0..min(end, permitted.size) {
+      if permitted[address] != 0 {
+        any spare in spans { spare.span.start <= address < spare.span.end }
+      }
+    }
+}
+
+// The permitted bits as spans, which are far fewer than the ROM's bytes.
+pub type Spares { pub readonly spans: List<Spare>, pub readonly permitted: ProofOnly<List<u8>> }
+  claim lists_below(@spans, @permitted, @permitted.size)
+
+pub fn Spares.new(permitted: [u8]) -> Spares {
+  claim result.permitted == permitted
+
+  var spans = List<Spare>(), start = 0
   while start < permitted.size {
+    invariant lists_below(spans, permitted, start)
+
     mask = permitted[start]
     end = start
       + (permitted[start..].find_where(other => other != mask) else permitted.size - start)
-    if mask != 0 { spares.push(Spare { span: Span { start, end }, mask }) }
+    prove every address in start..end { permitted[address] == mask }
+    if mask != 0 { spans.push(Spare { span: Span { start, end }, mask }) }
     start = end
   }
 
-  spares
+  Spares { spans, permitted: proof_only(permitted) }
 }
 
-// `spares` is as `spare_spans` returns it.
-pub fn split(goals: [Goal], spares: [Spare]) -> List<Group> {
-  runs = runs_of(goals, spares)
-  var links = graph.UnionFind.new()
-  for run in runs {
-    for goal in run.goals { _ = links.union(run.goals[0], goal) }
+pub fn split(goals: [Goal], spares: Spares) -> List<Group> {
+  claim every group in result { group.is_whole(spares.permitted) }
+  claim every group in result {
+    every goal in group.goals { goals.has(goal) }
   }
 
-  roots = links.labels(goals.size)
+  runs = runs_of(goals, spares)
+  roots = linked(goals.size, runs)
   var groups = Map<Size, Group>(), new_positions = List<Size>()
   for index, goal in goals {
+    invariant every root, group in groups {
+      group.runs.is_empty() and every member in group.goals {
+        any at in 0..index { roots[at] == root and goals[at] == member }
+      }
+    }
+
     edit group = groups.get_or_insert(roots[index], Group {})
     new_positions.push(group.goals.size)
     group.goals.push(goal)
   }
 
-  for run in runs {
+  for done, run in runs {
+    invariant every root, group in groups {
+      every member in group.goals {
+        any at in 0..goals.size { roots[at] == root and goals[at] == member }
+      }
+    }
+
+    invariant every _, group in groups {
+      every own in group.runs { has_mask(own.span, own.mask, spares.permitted) }
+    }
+
+    invariant every root, group in groups {
+      every at in 0..done {
+        if roots[runs[at].goals[0]] == root {
+          any own in group.runs { own.span == runs[at].span }
+        }
+      }
+    }
+
     edit group = groups.get(roots[run.goals[0]]) else panic("every goal has a group")
     group.runs.push(Run { ..run, goals: run.goals.map(goal => new_positions[goal]) })
   }
@@ -51,39 +120,157 @@ pub fn split(goals: [Goal], spares: [Spare]) -> List<Group> {
   groups.values()
 }
 
-// Cuts the spare spans wherever a check begins or ends, and drops the runs that none depends on.
-fn runs_of(goals: [Goal], spares: [Spare]) -> List<Run> {
-  var edges = List<Size>()
-  for goal in goals {
-    for span in goal.check.footprint() { edges.extend([span.start, span.end]) }
-  }
-
-  edges.sort()
-  edges.dedup()
-  var runs = List<Run>()
-  for spare in spares {
-    var start = spare.span.start
-    for edge in edges[edges.partition_point(at => at <= spare.span.start)..] {
-      if edge >= spare.span.end { break }
-      runs.push(Run { span: Span { start, end: edge }, mask: spare.mask })
-      start = edge
+// Gives each goal a label, which is the same for any that share a run.
+fn linked(goal_count: Size, runs: [Run]) -> List<Size> {
+  claim result.size == goal_count
+  claim every run in runs {
+    every goal in run.goals {
+      goal < goal_count and run.goals[0] < goal_count and result[goal] == result[run.goals[0]]
     }
-
-    runs.push(Run { span: Span { start, end: spare.span.end }, mask: spare.mask })
   }
 
-  for index, goal in goals {
-    for span in goal.check.footprint() {
-      first = runs.partition_point(run => run.span.start < span.start)
-      end = runs.partition_point(run => run.span.start < span.end)
-      for edit run in runs[first..end] {
-        if run.goals.last() != index { run.goals.push(index) }
+  var links = graph.UnionFind.new()
+  for run in runs {
+    for goal in run.goals { _ = links.union(run.goals[0], goal) }
+  }
+
+  // The library has no claims, so its answer is checked.
+  roots = links.labels(goal_count)
+  is_right = roots.size == goal_count
+    and runs.all(run => run.goals.all(goal => roots[goal] == roots[run.goals[0]]))
+  if not is_right {
+    panic("checks that share a spare byte were put in different groups")
+  }
+
+  roots
+}
+
+// Cuts the spare spans wherever a check begins or ends, and drops the runs that none depends on.
+fn runs_of(goals: [Goal], spares: Spares) -> List<Run> {
+  claim every run in result {
+    not run.goals.is_empty() and has_mask(run.span, run.mask, spares.permitted)
+  }
+
+  claim every index, goal in goals {
+    every address in 0..spares.permitted.size {
+      if matters(address, goal, spares.permitted) {
+        any run in result { run.span.has(address) and run.goals.has(index) }
       }
     }
   }
 
+  footprints = goals.map(goal => goal.check.footprint())
+  pieces = cut(spares, edges_of(footprints))
+  var runs = pieces.map(piece => Run { span: piece.span, mask: piece.mask })
+  for index, footprint in footprints {
+    invariant runs.size == pieces.size
+      and every at, run in runs { run.span == pieces[at].span and run.mask == pieces[at].mask }
+    invariant every earlier in 0..index {
+      every span in footprints[earlier] {
+        every run in runs {
+          if span.has(run.span.start) { run.goals.has(earlier) }
+        }
+      }
+    }
+
+    mark(edit runs, footprint, index)
+  }
+
   runs.retain(run => not run.goals.is_empty())
   runs
+}
+
+fn edges_of(footprints: [List<Span>]) -> List<Size> {
+  claim every j in 0..result.size {
+    every i in 0..j { result[i] < result[j] }
+  }
+
+  claim every footprint in footprints {
+    every span in footprint { result.has(span.start) }
+  }
+
+  var edges = List<Size>()
+  for footprint in footprints {
+    for span in footprint { edges.extend([span.start, span.end]) }
+  }
+
+  edges.sort()
+  edges.dedup()
+  edges
+}
+
+fn cut(spares: Spares, edges: [Size]) -> List<Spare> {
+  proved require every j in 0..edges.size {
+    every i in 0..j { edges[i] < edges[j] }
+  }
+
+  claim lists_below(result, spares.permitted, spares.permitted.size)
+  claim every piece in result {
+    every edge in edges { not (piece.span.start < edge < piece.span.end) }
+  }
+
+  var pieces = List<Spare>()
+  for done, spare in spares.spans {
+    invariant lists_below(
+      pieces,
+      spares.permitted,
+      if done < spares.spans.size { spares.spans[done].span.start } else { spares.permitted.size },
+    )
+    invariant every piece in pieces {
+      every edge in edges { not (piece.span.start < edge < piece.span.end) }
+    }
+
+    var start = spare.span.start
+    while start < spare.span.end {
+      invariant spare.span.start <= start <= spare.span.end
+        and lists_below(pieces, spares.permitted, start)
+      invariant every piece in pieces {
+        every edge in edges { not (piece.span.start < edge < piece.span.end) }
+      }
+
+      next_edge = edges.get(edges.partition_point(edge => edge <= start))
+      end = min(next_edge else spare.span.end, spare.span.end)
+      pieces.push(Spare { span: Span { start, end }, mask: spare.mask })
+      start = end
+    }
+  }
+
+  pieces
+}
+
+// Adds the goal to each run that starts in its footprint.
+fn mark(edit runs: [Run], footprint: [Span], goal: Size) {
+  proved require every j in 0..runs.size {
+    every i in 0..j { runs[i].span.start < runs[j].span.start }
+  }
+
+  claim every at, run in runs { extends(run, (old runs)[at]) }
+  claim every span in footprint {
+    every run in runs {
+      if span.has(run.span.start) { run.goals.has(goal) }
+    }
+  }
+
+  for done, span in footprint {
+    invariant every at, run in runs { extends(run, (old runs)[at]) }
+    invariant every earlier in footprint[..done] {
+      every run in runs {
+        if earlier.has(run.span.start) { run.goals.has(goal) }
+      }
+    }
+
+    first = runs.partition_point(run => run.span.start < span.start)
+    end = runs.partition_point(run => run.span.start < span.end)
+    for edit run in runs[first..end] {
+      if run.goals.last() != goal { run.goals.push(goal) }
+    }
+  }
+}
+
+spec fn extends(run: Run, earlier: Run) -> Bool {
+  run.span == earlier.span
+    and run.mask == earlier.mask
+    and every goal in earlier.goals { run.goals.has(goal) }
 }
 
 pub fn Group.is_met(self) -> Bool { @goals.all(goal => goal.is_met()) }

@@ -6,7 +6,7 @@ const blank_rom = [u8(0); 32]
 
 fn groups_for(text: Str) -> List<Group> {
   job = Job.new(blank_rom, blank_rom, description.parse(text, blank_rom.size))
-  split(job.checks.map(check => Goal.new(check, job.rom)), spare_spans(job.permitted))
+  split(job.checks.map(check => Goal.new(check, job.rom)), Spares.new(job.permitted))
 }
 
 test "checks are grouped by the spare bytes that they share, and not by their ranges" {
@@ -40,7 +40,7 @@ test "a group has every spare byte that its checks depend on, and shares none" (
   rom = rng.bytes(40)
   permitted = rom.map(_ => [u8(0), 0, 0x0f, 0xff, 0xff][rng.below(5)])
   checks = List.filled_by(1 + rng.below(4), i => model.random_check(edit rng, "c{i}", rom.size, 4))
-  groups = split(checks.map(check => Goal.new(check, rom)), spare_spans(permitted))
+  groups = split(checks.map(check => Goal.new(check, rom)), Spares.new(permitted))
   expect groups.flat_map(group => group.goals.map(goal => goal.check.name)).sorted()
     == checks.map(check => check.name)
 

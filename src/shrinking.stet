@@ -1,9 +1,8 @@
 // Makes an answer smaller, once there is one. Running out of steps or time here only means that the
 // answer stays as it is.
 import ./budget { Budget, Stopped }
-import ./description { Spare }
 import ./equations { Cell, Goal }
-import ./groups { Group }
+import ./groups { Group, Spares }
 import ./rounds { Change, changes_for }
 
 // The total is about half a second's work. No one trial may take much of it.
@@ -27,12 +26,12 @@ pub fn smaller_patch(goals: [Goal], changes: [Change], deadline: MonotonicTime) 
 pub fn smaller_conflict(
   goals: [Goal],
   rom: [u8],
-  spares: [Spare],
+  spares: Spares,
   deadline: MonotonicTime,
 ) -> List<Goal> {
   var budget = Budget.new(total_steps, deadline)
   reduce(goals, kept => {
-    budget.spend(spares.size * kept.size)
+    budget.spend(spares.spans.size * kept.size)
     for group in groups.split(kept, spares) {
       if not group.is_met() and is_refuted(group, rom, edit budget) { return group.goals }
     }
