@@ -4,7 +4,7 @@ import ./equations { Goal }
 import ./groups { Spares }
 import ./job { Job }
 import ./ordering
-import ./rounds { Rounds }
+import ./rounds { Rounds, is_group_of, was_refuted }
 import ./shrinking
 
 pub data Unsolved {
@@ -28,7 +28,18 @@ pub spec fn Outcome.is_sound(self, job: Job) -> Bool {
   }
 }
 
+// A whole search for just the checks with these names has run to its end, and found nothing.
+pub spec fn is_conflict(job: Job, names: [Text]) -> Bool {
+  any rounds.changes_for(goals, cells, _, _) returned none {
+    names == goals.map(goal => goal.check.name) and rounds.is_whole_search(job, goals, cells)
+  }
+}
+
 pub fn balance(job: Job, deadline: MonotonicTime) -> Outcome {
+  claim if result is :unsolved(unsolved) {
+    every names in unsolved.conflicts { is_conflict(job, names) }
+  }
+
   claim result.is_sound(job)
   claim (result is :already_passes) == every check in job.checks { checksums.holds(check, job.rom) }
 
@@ -42,9 +53,9 @@ pub fn balance(job: Job, deadline: MonotonicTime) -> Outcome {
     if not group.is_met() { searches.push(Rounds.new(group)) }
   }
 
-  take_turns(edit searches, job.rom, deadline)
+  take_turns(edit searches, job, deadline)
   if searches.any(search => search.finding is not :solved(_)) {
-    return :unsolved(explain(searches, job.rom, spares, deadline))
+    return :unsolved(explain(searches, job, spares, deadline))
   }
 
   var rom = copy job.rom
@@ -61,15 +72,34 @@ pub fn balance(job: Job, deadline: MonotonicTime) -> Outcome {
 }
 
 // Each group gets a round in turn, so that a hard one can't use up the time of an easy one.
-fn take_turns(edit searches: [Rounds], rom: [u8], deadline: MonotonicTime) {
+fn take_turns(edit searches: [Rounds], job: Job, deadline: MonotonicTime) {
+  proved require every search in searches {
+    search.finding is :undecided and is_group_of(job, search.group)
+  }
+
+  claim every search in searches { is_justified(job, search) }
+
   while searches.any(search => search.finding is :undecided) {
     for edit search in searches {
-      if search.finding is :undecided and not search.run_next(rom, deadline) { return }
+      if search.finding is :undecided and not search.run_next(job, deadline) { return }
     }
   }
 }
 
-fn explain(searches: [Rounds], rom: [u8], spares: Spares, deadline: MonotonicTime) -> Unsolved {
+spec fn is_justified(job: Job, search: Rounds) -> Bool {
+  is_group_of(job, search.group)
+    and if search.finding is :impossible { was_refuted(job, search.group.goals) }
+}
+
+fn explain(searches: [Rounds], job: Job, spares: Spares, deadline: MonotonicTime) -> Unsolved {
+  proved require spares.permitted == job.permitted
+  proved require every search in searches { is_group_of(job, search.group) }
+  claim every names in result.conflicts {
+    is_conflict(job, names) or any search in searches {
+      search.finding is :impossible and names == search.group.goals.map(goal => goal.check.name)
+    }
+  }
+
   claim (not result.conflicts.is_empty()) == searches.any(search => search.finding is :impossible)
 
   var unsolved = Unsolved {}
@@ -79,7 +109,7 @@ fn explain(searches: [Rounds], rom: [u8], spares: Spares, deadline: MonotonicTim
       :solved(_) => continue
       :undecided => unsolved.timed_out.append(failing.map(goal => goal.check.name))
       :impossible => {
-        conflict = shrinking.smaller_conflict(search.group.goals, rom, spares, deadline)
+        conflict = shrinking.smaller_conflict(search.group.goals, job, spares, deadline)
         unsolved.conflicts.push(conflict.map(goal => goal.check.name))
       }
     }

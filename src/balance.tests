@@ -1,17 +1,7 @@
 import clock { FakeClock }
 import random
-import ./checks { Span }
-import ./description { Description, Spare }
-import ./model { Puzzle }
-
-fn job_of(puzzle: Puzzle) -> Job {
-  var spares = List<Spare>()
-  for start, mask in puzzle.permitted {
-    spares.push(Spare { span: Span { start, end: start + 1 }, mask })
-  }
-
-  Job.new(puzzle.rom, puzzle.rom, Description { checks: puzzle.checks, spares })
-}
+import ./description
+import ./model { Puzzle, job_of }
 
 // The ROM has 256 bytes of noise, and then 256 of blank padding.
 fn job_for(text: Str) -> Job {

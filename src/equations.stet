@@ -2,6 +2,7 @@
 // as it is, so the bytes that stay the same drop out.
 import ./budget { Budget }
 import ./checks { Check, Crc, Span, Sum, low_bits, reflect }
+import ./checksums
 
 // A byte that the search may change. `value` is what it holds now.
 pub data Cell { address: Size, value: u8, mask: u8 } where mask != 0
@@ -47,7 +48,13 @@ pub data System { cells: List<Cell>, xors: List<XorEquation> = [], sums: List<Su
 pub data Goal { check: Check, computed: u32, expected: u32 }
 
 pub fn Goal.new(check: Check, rom: [u8]) -> Goal {
+  claim result.check == check and result.is_true_of(rom)
+
   Goal { check, computed: check.computed_value(rom), expected: check.expected_value(rom) }
+}
+
+pub spec fn Goal.is_true_of(self, rom: [u8]) -> Bool {
+  @computed == checksums.computed(@check, rom) and @expected == checksums.expected(@check, rom)
 }
 
 pub fn Goal.is_met(self) -> Bool { @computed == @expected }

@@ -6,6 +6,7 @@ import ./checks { Span }
 import ./checksums
 import ./description { Spare }
 import ./equations { Cell, Goal }
+import ./job { Job }
 
 // Spare bytes in a row, which have the same mask and matter to the same checks. `goals` has
 // positions in the group's list.
@@ -277,12 +278,73 @@ pub fn Group.is_met(self) -> Bool { @goals.all(goal => goal.is_met()) }
 
 pub fn Group.spare_byte_count(self) -> Int { @runs.sum(run => run.span.end - run.span.start) }
 
+pub fn Group.has_no_run_over(self, run_limit: Int) -> Bool {
+  @runs.all(run => run.span.end - run.span.start <= run_limit)
+}
+
+// Each cell is a byte of the ROM with just its permitted bits, and no byte that matters is left
+// out.
+pub spec fn are_all_spare_bytes(cells: [Cell], goals: [Goal], rom: [u8], permitted: [u8]) -> Bool {
+  (every cell in cells { is_spare_byte(cell, rom, permitted) }) and every goal in goals {
+    every address in 0..permitted.size {
+      if matters(address, goal, permitted) {
+        any cell in cells { cell.address == address }
+      }
+    }
+  }
+}
+
+spec fn is_spare_byte(cell: Cell, rom: [u8], permitted: [u8]) -> Bool {
+  rom.get(cell.address) == cell.value and permitted.get(cell.address) == cell.mask
+}
+
 // Returns up to `run_limit` cells from the start of each run, in the order to search them.
-//
+pub fn Group.cells(self, job: Job, run_limit: Int, variation: Int) -> List<Cell> {
+  proved require @is_whole(job.permitted)
+  claim every cell in result { is_spare_byte(cell, job.rom, job.permitted) }
+  claim if @has_no_run_over(run_limit) {
+    are_all_spare_bytes(result, @goals, job.rom, job.permitted)
+  }
+
+  var cells = List<Cell>(), is_placed = List.filled(@runs.size, false)
+  for index in @run_order(run_limit, variation) {
+    invariant is_placed.size == @runs.size
+    invariant every cell in cells { is_spare_byte(cell, job.rom, job.permitted) }
+    invariant every at, run in @runs {
+      if is_placed[at] {
+        has_cells(cells, run.span.start, min(run.span.end, run.span.start + run_limit))
+      }
+    }
+
+    @runs[index].add_cells(edit cells, job, run_limit)
+    is_placed[index] = true
+  }
+
+  if is_placed.has(false) { panic("a run of spare bytes was left out of the search") }
+  cells
+}
+
+spec fn has_cells(cells: [Cell], start: Int, end: Int) -> Bool {
+  every address in start..end {
+    any cell in cells { cell.address == address }
+  }
+}
+
+fn Run.add_cells(self, edit cells: List<Cell>, job: Job, run_limit: Int) {
+  proved require has_mask(@span, @mask, job.permitted)
+  claim (old cells).is_prefix_of(cells)
+  claim every at in old cells.size..cells.size { is_spare_byte(cells[at], job.rom, job.permitted) }
+  claim has_cells(cells, @span.start, min(@span.end, @span.start + run_limit))
+
+  for address in @span.start..min(@span.end, @span.start + run_limit) {
+    cells.push(Cell { address, value: job.rom[address], mask: @mask })
+  }
+}
+
 // The check with the fewest bits left to place goes next, so that checks are settled one at a time
 // and a wrong choice shows soon. Its largest run goes last, to leave the most room for mending it.
 // Each `variation` other than 0 blurs those sizes differently, to get a search out of a bad order.
-pub fn Group.cells(self, rom: [u8], run_limit: Int, variation: Int) -> List<Cell> {
+fn Group.run_order(self, run_limit: Int, variation: Int) -> List<Size> {
   var rng = random.new(variation)
   sizes = @runs.map(run => {
     blur = if variation == 0 { 1 } else { 1 << rng.below(4) }
@@ -297,17 +359,14 @@ pub fn Group.cells(self, rom: [u8], run_limit: Int, variation: Int) -> List<Cell
     }
   }
 
-  var cells = List<Cell>(), is_placed = List.filled(@runs.size, false)
+  var order = List<Size>(), is_placed = List.filled(@runs.size, false)
   while left.find_min_by(size => (size == 0, size)) is some(next) and left[next] > 0 {
     for index in runs_by_goal[next].filter(at => not is_placed[at]).sorted_by(at => sizes[at]) {
-      run = @runs[index]
+      order.push(index)
       is_placed[index] = true
-      for goal in run.goals { left[goal] -= sizes[index] }
-      for address in run.span.start..min(run.span.end, run.span.start + run_limit) {
-        cells.push(Cell { address, value: rom[address], mask: run.mask })
-      }
+      for goal in @runs[index].goals { left[goal] -= sizes[index] }
     }
   }
 
-  cells
+  order
 }

@@ -1,16 +1,18 @@
 import ./description
-import ./job { Job }
 import ./model
 
 const blank_rom = [u8(0); 32]
 
-fn groups_for(text: Str) -> List<Group> {
-  job = Job.new(blank_rom, blank_rom, description.parse(text, blank_rom.size))
+fn job_for(text: Str) -> Job {
+  Job.new(blank_rom, blank_rom, description.parse(text, blank_rom.size))
+}
+
+fn groups_of(job: Job) -> List<Group> {
   split(job.checks.map(check => Goal.new(check, job.rom)), Spares.new(job.permitted))
 }
 
 test "checks are grouped by the spare bytes that they share, and not by their ranges" {
-  groups = groups_for("""
+  job = job_for("""
     check a sum8 over 0-9   equals 1
     check b sum8 over 5-15  equals 1
     check c xor8 over 20-23 at 2
@@ -18,20 +20,21 @@ test "checks are grouped by the spare bytes that they share, and not by their ra
     spare 2 12 22 28
     """)
 
+  groups = groups_of(job)
   expect groups.map(group => group.goals.map(goal => goal.check.name).join(" "))
     == ["a c", "b", "d"]
   expect groups.map(group => group.spare_byte_count()) == [2, 1, 0]
 }
 
 test "an inner check's cells come before those that can mend the outer one" {
-  [group] = groups_for("""
+  job = job_for("""
     check outer xor8 over 0-31  equals 1
     check inner sum8 over 16-23 equals 1
     spare 0-19
     """)
-    else panic("the checks share bytes")
 
-  expect group.cells(blank_rom, 2, 0).map(cell => cell.address) == [16, 17, 0, 1]
+  [group] = groups_of(job) else panic("the checks share bytes")
+  expect group.cells(job, 2, 0).map(cell => cell.address) == [16, 17, 0, 1]
 }
 
 // "Impossible" rests on this: a search of all of a group's cells has left out nothing that matters.
@@ -40,7 +43,8 @@ test "a group has every spare byte that its checks depend on, and shares none" (
   rom = rng.bytes(40)
   permitted = rom.map(_ => [u8(0), 0, 0x0f, 0xff, 0xff][rng.below(5)])
   checks = List.filled_by(1 + rng.below(4), i => model.random_check(edit rng, "c{i}", rom.size, 4))
-  groups = split(checks.map(check => Goal.new(check, rom)), Spares.new(permitted))
+  job = model.job_of(model.Puzzle { rom, permitted, checks })
+  groups = groups_of(job)
   expect groups.flat_map(group => group.goals.map(goal => goal.check.name)).sorted()
     == checks.map(check => check.name)
 
@@ -55,7 +59,7 @@ test "a group has every spare byte that its checks depend on, and shares none" (
       }
     }
 
-    expect group.cells(rom, rom.size, rng.below(3)).sorted_by(cell => cell.address) == expected
+    expect group.cells(job, rom.size, rng.below(3)).sorted_by(cell => cell.address) == expected
     expect group.spare_byte_count() == expected.size
   }
 }

@@ -6,6 +6,7 @@ import ./balance { Outcome }
 import ./description
 import ./job { Job }
 import ./report
+import ./rounds
 
 // `save` is the only way to write a file, and its callers have to prove that the ROM was accepted.
 claim never uses files except [files.read, save]
@@ -29,11 +30,13 @@ table Exit     | code: u8 {
   write_failed | 4
 }
 
-type Failure { exit: Exit, message: Text }
+type Failure { exit: Exit, message: Text } where exit is :bad_input | :write_failed
 
 fn bad_input(message: Str) -> Failure { Failure { exit: :bad_input, message } }
 
 fn main() -> u8 {
+  claim if result == 1 { is_shown_impossible() }
+
   options = cli.read<Options>("rombalance") catch e { return cli.report(e) }
   exit = run(options) catch failure {
     return io.report(failure.exit.code, "rombalance: {system.unquoted_line(failure.message)}")
@@ -42,7 +45,18 @@ fn main() -> u8 {
   exit.code
 }
 
+// A whole search for some of the loaded job's checks has run to its end, and found nothing.
+spec fn is_shown_impossible() -> Bool {
+  any load(_) returned job {
+    any rounds.changes_for(goals, cells, _, _) returned none {
+      rounds.is_whole_search(job, goals, cells)
+    }
+  }
+}
+
 fn run(options: Options) -> Exit fails Failure {
+  claim if succeeds and result == :impossible { is_shown_impossible() }
+
   // All that's printed is the report on a sound outcome, for the job that was loaded.
   claim if succeeds {
     any load(_) returned job {
@@ -69,6 +83,9 @@ fn run(options: Options) -> Exit fails Failure {
 }
 
 fn exit_for(outcome: Outcome) -> Exit {
+  claim (result == :passes) == (outcome is not :unsolved(_))
+  claim (result == :impossible) == (outcome is :unsolved(unsolved) and unsolved.conflicts.size > 0)
+
   match outcome {
     :already_passes | :balanced(_) => :passes
     :unsolved(unsolved) => if unsolved.conflicts.is_empty() { :timed_out } else { :impossible }

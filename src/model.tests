@@ -1,7 +1,9 @@
-// A slow and obvious version of the checks, and random ones to try it on. It shares only types with
-// the program.
+// A slow and obvious version of the checks, and random ones to try it on. It shares no arithmetic
+// with the program.
 import random
 import ./checks { ByteOrder, Check, Crc, Expected, Finish, Formula, Span, Sum }
+import ./description { Description, Spare }
+import ./job { Job }
 
 fn number(bytes: [u8], order: ByteOrder) -> Int {
   var value = 0
@@ -152,6 +154,15 @@ fn suited_to(rom: [u8], take check: Check) -> Check {
 }
 
 pub data Puzzle { rom: List<u8>, permitted: List<u8>, checks: List<Check> }
+
+pub fn job_of(puzzle: Puzzle) -> Job {
+  var spares = List<Spare>()
+  for start, mask in puzzle.permitted {
+    spares.push(Spare { span: Span { start, end: start + 1 }, mask })
+  }
+
+  Job.new(puzzle.rom, puzzle.rom, Description { checks: puzzle.checks, spares })
+}
 
 // Narrow checks often pass by chance, so they give many solutions. Wide ones seldom have a second.
 pub table Shape | rom_size: Int | max_size: Int | max_bits: Int {

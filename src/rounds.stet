@@ -4,6 +4,7 @@ import random
 import ./budget { Budget, Stopped }
 import ./equations { Cell, Goal, System }
 import ./groups { Group }
+import ./job { Job }
 import ./search
 
 pub data Change { cell: Cell, flips: u8 }
@@ -20,18 +21,35 @@ pub type Rounds {
 
 pub fn Rounds.new(take group: Group) -> Rounds { Rounds { group } }
 
-// Returns false if time ran out.
-pub fn Rounds.run_next(edit self, rom: [u8], deadline: MonotonicTime) -> Bool {
-  require @finding is :undecided
+// These are checks of the job, with their values in its ROM.
+pub spec fn are_goals_of(job: Job, goals: [Goal]) -> Bool {
+  every goal in goals { job.checks.has(goal.check) and goal.is_true_of(job.rom) }
+}
 
-  // Only a search that ran to its end, and had as many cells as the group, can show this.
-  claim if @finding is :impossible {
-    Budget.spend never failed and any changes_for(_, searched, _, _) returned none {
-      searched.size == @group.spare_byte_count()
-    }
+pub spec fn is_group_of(job: Job, group: Group) -> Bool {
+  are_goals_of(job, group.goals) and group.is_whole(job.permitted)
+}
+
+// A search of these cells leaves out nothing that could help the goals.
+pub spec fn is_whole_search(job: Job, goals: [Goal], cells: [Cell]) -> Bool {
+  are_goals_of(job, goals) and groups.are_all_spare_bytes(cells, goals, job.rom, job.permitted)
+}
+
+// A whole search for just these goals has run to its end, and found nothing.
+pub spec fn was_refuted(job: Job, goals: [Goal]) -> Bool {
+  any changes_for(searched, cells, _, _) returned none {
+    searched == goals and is_whole_search(job, goals, cells)
   }
+}
 
-  cells = @group.cells(rom, @run_limit, @variation)
+// Returns false if time ran out.
+pub fn Rounds.run_next(edit self, job: Job, deadline: MonotonicTime) -> Bool {
+  require @finding is :undecided
+  proved require is_group_of(job, @group)
+  claim @group == old @group
+  claim if @finding is :impossible { Budget.spend never failed and was_refuted(job, @group.goals) }
+
+  cells = @group.cells(job, @run_limit, @variation)
   var budget = Budget.new(@steps + cells.size * @steps_per_cell(), deadline)
   answer = changes_for(@group.goals, cells, @favorites(cells), edit budget) catch stopped {
     if stopped == :out_of_time { return false }
@@ -41,7 +59,7 @@ pub fn Rounds.run_next(edit self, rom: [u8], deadline: MonotonicTime) -> Bool {
 
   if answer is some(changes) {
     @finding = :solved(changes)
-  } else if cells.size == @group.spare_byte_count() {
+  } else if @group.has_no_run_over(@run_limit) {
     @finding = :impossible
   } else {
     @run_limit *= 2
@@ -79,6 +97,7 @@ pub fn changes_for(
   edit budget: Budget,
 ) -> List<Change>? fails Stopped {
   claim if succeeds { Budget.spend never failed }
+  claim if succeeds and result is none { search.solve returned none }
 
   all_flips = try search.solve(System.new(goals, cells, edit budget), favorites, edit budget)
   var changes = List<Change>()

@@ -3,7 +3,8 @@
 import ./budget { Budget, Stopped }
 import ./equations { Cell, Goal }
 import ./groups { Group, Spares }
-import ./rounds { Change, changes_for }
+import ./job { Job }
+import ./rounds { Change, are_goals_of, changes_for, is_group_of, was_refuted }
 
 // The total is about half a second's work. No one trial may take much of it.
 const total_steps = 150_000_000
@@ -25,25 +26,48 @@ pub fn smaller_patch(goals: [Goal], changes: [Change], deadline: MonotonicTime) 
 // Given goals that can't all be met, returns as few of them as can be shown to conflict.
 pub fn smaller_conflict(
   goals: [Goal],
-  rom: [u8],
+  job: Job,
   spares: Spares,
   deadline: MonotonicTime,
 ) -> List<Goal> {
-  var budget = Budget.new(total_steps, deadline)
-  reduce(goals, kept => {
-    budget.spend(spares.spans.size * kept.size)
-    for group in groups.split(kept, spares) {
-      if not group.is_met() and is_refuted(group, rom, edit budget) { return group.goals }
-    }
+  proved require are_goals_of(job, goals) and spares.permitted == job.permitted
+  claim result == goals or was_refuted(job, result)
 
-    none
-  })
+  var budget = Budget.new(total_steps, deadline)
+
+  // This is `reduce`, written out so that its loop can have invariants.
+  var reduction = Reduction.new(goals)
+  while reduction.next_try() is some(rest) {
+    invariant are_goals_of(job, reduction.items)
+    invariant reduction.items == goals or was_refuted(job, reduction.items)
+
+    reduction.record(conflict_among(rest, job, spares, edit budget) catch _ { break })
+  }
+
+  reduction.items
+}
+
+fn conflict_among(goals: [Goal], job: Job, spares: Spares, edit budget: Budget) -> List<Goal>? {
+  proved require are_goals_of(job, goals) and spares.permitted == job.permitted
+  claim if succeeds and result is some(found) {
+    are_goals_of(job, found) and was_refuted(job, found)
+  }
+
+  budget.spend(spares.spans.size * goals.size)
+  for group in groups.split(goals, spares) {
+    if not group.is_met() and is_refuted(group, job, edit budget) { return group.goals }
+  }
+
+  none
 }
 
 // Returns true only if a search of all the group's spare bytes ends without a solution.
-fn is_refuted(group: Group, rom: [u8], edit budget: Budget) -> Bool {
+fn is_refuted(group: Group, job: Job, edit budget: Budget) -> Bool {
+  proved require is_group_of(job, group)
+  claim if succeeds and result { was_refuted(job, group.goals) }
+
   budget.spend(group.spare_byte_count())
-  cells = group.cells(rom, run_limit: rom.size, variation: 0)
+  cells = group.cells(job, run_limit: job.rom.size, variation: 0)
   answer = budget.trial(steps_for(cells), (edit trial) => {
     changes_for(group.goals, cells, no_flips(cells), edit trial) is none
   })
@@ -55,22 +79,36 @@ fn steps_for(cells: [Cell]) -> Int { trial_steps + cells.size * trial_steps_per_
 
 fn no_flips(cells: [Cell]) -> List<u8> { List.filled(cells.size, u8(0)) }
 
-// Leaves out half of the items at a time, then a quarter, and so on down to one. `retry` is given
-// the rest, and returns those that it needs, or none if they won't do.
+// `retry` is given some of the items, and returns those that it needs, or none if they won't do.
 fn reduce<T: Copy + Owned>(
   take items: List<T>,
   retry: fn([T]) -> List<T>? fails Stopped,
 ) -> List<T> {
-  var count = items.size
-  while count > 1 {
-    count = min(count, items.size).ceil_div(2)
-    var start = 0
-    while start < items.size {
-      rest = items[..start] + items[min(start + count, items.size)..]
-      needed = retry(rest) catch _ { return items }
-      if needed is some(fewer) { items = fewer } else { start += count }
-    }
+  var reduction = Reduction.new(items)
+  while reduction.next_try() is some(rest) {
+    reduction.record(retry(rest) catch _ { break })
   }
 
-  items
+  reduction.items
+}
+
+// Leaves out half of the items at a time, then a quarter, and so on down to one.
+type Reduction<T> { items: List<T>, start: Size, count: Size }
+
+fn Reduction.new<T: Copy + Owned>(take items: List<T>) -> Reduction<T> {
+  size = items.size
+  Reduction { items, start: size, count: size }
+}
+
+fn Reduction.next_try<T: Copy + Owned>(edit self) -> List<T>? {
+  while @start >= @items.size {
+    if @count <= 1 { return none }
+    (@start, @count) = (0, min(@count, @items.size).ceil_div(2))
+  }
+
+  @items[..@start] + @items[min(@start + @count, @items.size)..]
+}
+
+fn Reduction.record<T: Copy + Owned>(edit self, needed: List<T>?) {
+  if needed is some(fewer) { @items = fewer } else { @start += @count }
 }
