@@ -24,22 +24,30 @@ pub spec fn Outcome.is_sound(self, job: Job) -> Bool {
   match self {
     :already_passes => job.accepts(job.rom)
     :balanced(rom) => job.accepts(rom)
-    :unsolved(_) => true
+    :unsolved(unsolved) => all_fail(job, unsolved.unsatisfied)
+  }
+}
+
+spec fn all_fail(job: Job, goals: [Goal]) -> Bool {
+  rounds.are_goals_of(job, goals)
+    and every goal in goals { not checksums.holds(goal.check, job.rom) }
+}
+
+pub spec fn Outcome.has_grounds(self, job: Job) -> Bool {
+  if self is :unsolved(unsolved) {
+    every names in unsolved.conflicts { is_conflict(job, names) }
   }
 }
 
 // A whole search for just the checks with these names has run to its end, and found nothing.
-pub spec fn is_conflict(job: Job, names: [Text]) -> Bool {
+spec fn is_conflict(job: Job, names: [Text]) -> Bool {
   any rounds.changes_for(goals, cells, _, _) returned none {
     names == goals.map(goal => goal.check.name) and rounds.is_whole_search(job, goals, cells)
   }
 }
 
 pub fn balance(job: Job, deadline: MonotonicTime) -> Outcome {
-  claim if result is :unsolved(unsolved) {
-    every names in unsolved.conflicts { is_conflict(job, names) }
-  }
-
+  claim result.has_grounds(job)
   claim result.is_sound(job)
   claim (result is :already_passes) == every check in job.checks { checksums.holds(check, job.rom) }
 
@@ -94,6 +102,7 @@ spec fn is_justified(job: Job, search: Rounds) -> Bool {
 fn explain(searches: [Rounds], job: Job, spares: Spares, deadline: MonotonicTime) -> Unsolved {
   proved require spares.permitted == job.permitted
   proved require every search in searches { is_group_of(job, search.group) }
+  claim all_fail(job, result.unsatisfied)
   claim every names in result.conflicts {
     is_conflict(job, names) or any search in searches {
       search.finding is :impossible and names == search.group.goals.map(goal => goal.check.name)

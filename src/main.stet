@@ -63,6 +63,7 @@ fn run(options: Options) -> Exit fails Failure {
       any deliver(delivered, outcome, _) returned _ {
         delivered == job
           and outcome.is_sound(job)
+          and outcome.has_grounds(job)
           and result == exit_for(outcome)
           and io.printed() is some(printed)
           and report.tells(printed, job, outcome)

@@ -1,5 +1,6 @@
 // The text that the command prints for each outcome.
 import ./balance { Outcome, Unsolved }
+import ./equations { Goal }
 import ./job { Job }
 
 pub fn text(job: Job, outcome: Outcome) -> Text {
@@ -17,7 +18,7 @@ pub spec fn tells(printed: [u8], job: Job, outcome: Outcome) -> Bool {
   match outcome {
     :already_passes => printed == "unchanged: every check already passes\n"
     :balanced(rom) => is_patch(printed, job.rom, rom)
-    :unsolved(_) => true
+    :unsolved(unsolved) => explains(printed, unsolved)
   }
 }
 
@@ -59,25 +60,38 @@ fn patch_text(before: [u8], after: [u8]) -> Text {
   "{lines}balanced: every check passes with {count.with_noun("byte", "bytes")} changed\n"
 }
 
+// Only a conflict gets an "impossible" line, and checks that timed out get their own.
+spec fn explains(printed: [u8], unsolved: Unsolved) -> Bool {
+  printed
+    == unsolved.unsatisfied.flat_map(goal => unsatisfied_line(goal).bytes)
+      + unsolved.conflicts.flat_map(names => impossible_line(names).bytes)
+      + if unsolved.timed_out.is_empty() { [] } else { timed_out_line(unsolved.timed_out).bytes }
+}
+
 fn unsolved_text(unsolved: Unsolved) -> Text {
+  claim explains(result, unsolved)
+
   var lines = ""
-  for goal in unsolved.unsatisfied {
-    digits = 2 * goal.check.size
-    lines.add("unsatisfied: {goal.check.name} computes 0x{goal.computed.hex(digits)}")
-    lines.add(" but expects 0x{goal.expected.hex(digits)}\n")
-  }
-
-  for names in unsolved.conflicts {
-    together = if names.size > 1 { " together" } else { "" }
-    lines.add("impossible: no setting of the spare bits passes {listed(names)}{together}\n")
-  }
-
-  if not unsolved.timed_out.is_empty() {
-    lines.add("timed out: a patch may still exist for {listed(unsolved.timed_out)}")
-    lines.add(", so try more spare bytes or a longer --time-limit\n")
-  }
-
+  for goal in unsolved.unsatisfied { lines.add(unsatisfied_line(goal)) }
+  for names in unsolved.conflicts { lines.add(impossible_line(names)) }
+  if not unsolved.timed_out.is_empty() { lines.add(timed_out_line(unsolved.timed_out)) }
   lines
+}
+
+fn unsatisfied_line(goal: Goal) -> Text {
+  digits = 2 * goal.check.size
+  "unsatisfied: {goal.check.name} computes 0x{goal.computed.hex(digits)}"
+    + " but expects 0x{goal.expected.hex(digits)}\n"
+}
+
+fn impossible_line(names: [Text]) -> Text {
+  together = if names.size > 1 { " together" } else { "" }
+  "impossible: no setting of the spare bits passes {listed(names)}{together}\n"
+}
+
+fn timed_out_line(names: [Text]) -> Text {
+  "timed out: a patch may still exist for {listed(names)}"
+    + ", so try more spare bytes or a longer --time-limit\n"
 }
 
 fn listed(names: [Text]) -> Text {
