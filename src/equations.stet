@@ -13,6 +13,8 @@ pub fn Cell.shift(self) -> Int { @mask.trailing_zeros() }
 // Returns the permitted bits of `byte`, counted in units of the lowest.
 pub fn Cell.units(self, byte: u8) -> u32 { u32(byte & @mask) >> @shift() }
 
+pub inline fn Cell.change_to(self, byte: u8) -> u32 { @units(byte) -% @units(@value) }
+
 // Flipping bit b of the cell at this position toggles `by_bit[b]`.
 pub data Toggle { cell: Size, by_bit: [u32; 8] }
 
@@ -25,6 +27,25 @@ pub data Addend { cell: Size, weight: u32 }
 // The addends must come to the target modulo 2^32. A narrower sum is shifted into the high bits, so
 // that all sums have the same modulus. The addends are as `combined` returns them.
 pub data SumEquation { addends: List<Addend>, target: u32 }
+
+// What these addends come to, given each cell's change in units.
+pub spec fn total_for(addends: [Addend], changes: [u32]) -> u32 {
+  u32.wrap(addends.sum(addend => Int(addend.part_for(changes))))
+}
+
+pub spec fn Addend.part_for(self, changes: [u32]) -> u32 { @weight *% (changes.get(@cell) else 0) }
+
+pub spec fn SumEquation.is_met_by(self, changes: [u32]) -> Bool {
+  total_for(@addends, changes) == @target
+}
+
+// Each cell's change in units, if it's set to the permitted bits of its byte.
+pub spec fn changes_to(cells: [Cell], bytes: [u8]) -> [u32] {
+  claim result.size == cells.size
+  claim every at, cell in cells { result[at] == cell.change_to(bytes.get(at) else 0) }
+
+  range_list(0, cells.size).map(at => cells[at].change_to(bytes.get(at) else 0))
+}
 
 // Returns at most one addend for each cell, in the cells' order, and none with a weight of 0.
 pub fn combined(take addends: List<Addend>) -> List<Addend> {

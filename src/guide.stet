@@ -1,5 +1,7 @@
 // What the search needs to know about the sums at each cell: which values can't lead to a solution,
 // and which of the others is likeliest to. Only the first affects whether an answer is right.
+part proofs/guide
+
 import ./budget { Budget }
 import ./equations { Addend, Cell, SumEquation }
 import ./linear { Freedom }
@@ -96,7 +98,25 @@ fn Tail.term(self, sum: Size, weight: u32) -> Term {
 }
 
 fn Tail.pin(self, sum: Size, weight: u32) -> Pin? {
+  // Whatever the later cells add, this cell's change can be read from the total.
+  claim if result is some(pin) {
+    pin.sum == sum and every change: u32 {
+      every rest: u32 {
+        if @reach.allows(rest) { pin.change(weight *% change +% rest) == u8.wrap(change) }
+      }
+    }
+  }
+
   twos = weight.trailing_zeros()
   if @reach.fixed_bits.count_ones() < twos + 8 { return none }
-  Pin { sum, twos, inverse: sums.odd_inverse(weight >> twos) }
+  pin = Pin { sum, twos, inverse: sums.odd_inverse(weight >> twos) }
+  prove every change: u32 {
+    every rest: u32 {
+      if @reach.allows(rest) { pin.change(weight *% change +% rest) == u8.wrap(change) }
+    }
+  } by {
+    pin_finds_change(pin, weight, @reach.fixed_bits, change, rest)
+  }
+
+  pin
 }

@@ -3,7 +3,7 @@
 // The search is depth first, a cell at a time. It only skips values that can't lead to a solution,
 // so if it ends without one, there is none.
 import ./budget { Budget }
-import ./equations { Cell, SumEquation, System }
+import ./equations { Cell, SumEquation, System, changes_to, total_for }
 import ./guide { Guide, Term }
 import ./linear { Solutions }
 import ./sums { Reach }
@@ -21,8 +21,19 @@ pub fn solve(take system: System, favorites: [u8], edit budget: Budget) -> List<
 }
 
 fn is_in_reach(equation: SumEquation, cells: [Cell]) -> Bool {
+  claim every bytes: List<u8> {
+    if equation.is_met_by(changes_to(cells, bytes)) { result }
+  }
+
   var reach = Reach.new()
-  for addend in equation.addends { reach.add(cells[addend.cell], addend.weight) }
+  for done, addend in equation.addends {
+    invariant every bytes: List<u8> {
+      reach.allows(total_for(equation.addends[..done], changes_to(cells, bytes)))
+    }
+
+    reach.add(cells[addend.cell], addend.weight)
+  }
+
   reach.allows(equation.target)
 }
 
@@ -174,9 +185,7 @@ inline fn is_possible(terms: [Term], lacks: [u32], change: u32) -> Bool {
   terms.all(term => term.later.allows(lacks[term.sum] -% term.weight *% change))
 }
 
-inline fn change_in_units(cell: Cell, flips: u8) -> u32 {
-  cell.units(cell.value ^ flips) -% cell.units(cell.value)
-}
+inline fn change_in_units(cell: Cell, flips: u8) -> u32 { cell.change_to(cell.value ^ flips) }
 
 // Counts through the subsets of `bits` in order, and comes back to 0 after the last.
 inline fn next_subset(subset: u8, bits: u8) -> u8 {

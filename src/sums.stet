@@ -1,5 +1,7 @@
 // What can be known about the additive conditions before searching: the further equations that they
 // imply, and the totals that a set of cells can reach.
+part proofs/sums
+
 import ./budget { Budget }
 import ./equations { Addend, Cell, SumEquation, Toggle, XorEquation, combined }
 
@@ -87,9 +89,17 @@ fn Row.multiply(edit self, factor: u32) {
 // Returns the number whose product with `odd` is 1, modulo 2^32. Each round doubles the good bits.
 pub fn odd_inverse(odd: u32) -> u32 {
   require odd & 1 == 1
+  claim odd *% result == 1
 
   var inverse = odd
-  for _ in 0..4 { inverse = inverse *% (u32(2) -% odd *% inverse) }
+  proof odd_square(odd)
+  for round in 0..4 {
+    invariant (odd *% inverse) & good_bits(round) == 1
+
+    proof inverse_improves(odd, inverse, round)
+    inverse = inverse *% (u32(2) -% odd *% inverse)
+  }
+
   inverse
 }
 
@@ -113,9 +123,14 @@ pub type Reach {
   extent: u32 = 0,  // how far the highest is above the lowest, or all ones if they go right around
   pub readonly fixed_bits: u32 = 0xffff_ffff,  // the low bits that are 0 in every total
 }
+  claim @fixed_bits & (@fixed_bits +% 1) == 0
 
 // With no cells, the only total is 0.
-pub fn Reach.new() -> Reach { Reach {} }
+pub fn Reach.new() -> Reach {
+  claim every total: u32 { result.allows(total) == (total == 0) }
+
+  Reach {}
+}
 
 // This may allow a total that the cells can't make, but never refuses one that they can.
 pub inline fn Reach.allows(self, total: u32) -> Bool {
@@ -123,6 +138,14 @@ pub inline fn Reach.allows(self, total: u32) -> Bool {
 }
 
 pub fn Reach.add(edit self, cell: Cell, weight: u32) {
+  claim every total: u32 {
+    every byte: u8 {
+      if (old self).allows(total) { @allows(total +% weight *% cell.change_to(byte)) }
+    }
+  } by {
+    reach_grows(old self, self, cell, weight, total, byte)
+  }
+
   signed = Int(i32.wrap(weight))
   most_units = cell.units(0xff)
   units_at_lowest = if signed < 0 { most_units } else { 0 }
