@@ -21,6 +21,24 @@ pub data Toggle { cell: Size, by_bit: [u32; 8] }
 // All that the flipped bits toggle must XOR to the target.
 pub data XorEquation { toggles: List<Toggle>, target: u32 }
 
+pub spec fn XorEquation.is_met_by(self, flips: [u8]) -> Bool {
+  toggled_by(@toggles, flips) == @target
+}
+
+pub spec fn toggled_by(toggles: [Toggle], flips: [u8]) -> u32 {
+  last = toggles.last() else return 0
+  toggled_by(toggles[..toggles.size - 1], flips) ^ last.part_for(flips.get(last.cell) else 0, 8)
+}
+
+// What the lowest `bits` of the cell's flips toggle.
+pub spec fn Toggle.part_for(self, flips: u8, bits: Int) -> u32 {
+  require bits <= 8
+
+  if bits <= 0 { return 0 }
+  lower = @part_for(flips, bits - 1)
+  if (flips >> (bits - 1)) & 1 == 1 { lower ^ @by_bit[bits - 1] } else { lower }
+}
+
 // The cell at this position adds its change in units, times the weight.
 pub data Addend { cell: Size, weight: u32 }
 
@@ -39,21 +57,37 @@ pub spec fn SumEquation.is_met_by(self, changes: [u32]) -> Bool {
   total_for(@addends, changes) == @target
 }
 
-// Each cell's change in units, if it's set to the permitted bits of its byte.
-pub spec fn changes_to(cells: [Cell], bytes: [u8]) -> [u32] {
+// Each cell's change in units, if these of its bits are flipped.
+pub spec fn changes_by(cells: [Cell], flips: [u8]) -> [u32] {
   claim result.size == cells.size
-  claim every at, cell in cells { result[at] == cell.change_to(bytes.get(at) else 0) }
+  claim every at, cell in cells {
+    result[at] == cell.change_to(cell.value ^ (flips.get(at) else 0))
+  }
 
-  range_list(0, cells.size).map(at => cells[at].change_to(bytes.get(at) else 0))
+  range_list(0, cells.size).map(at => cells[at].change_to(cells[at].value ^ (flips.get(at) else 0)))
 }
 
 // Returns at most one addend for each cell, in the cells' order, and none with a weight of 0.
 pub fn combined(take addends: List<Addend>) -> List<Addend> {
+  claim every changes: List<u32> {
+    total_for(result, changes) == total_for(old addends, changes)
+  }
+
   addends.sort_by_int(addend => addend.cell)
   var totals = List<Addend>()
-  for addend in addends {
+  for done, addend in addends {
+    invariant every changes: List<u32> {
+      total_for(totals, changes) == total_for(addends[..done], changes)
+    }
+
     if edit totals.last() is some(last) and last.cell == addend.cell {
+      spec before = totals
       last.weight = last.weight +% addend.weight
+      prove every changes: List<u32> {
+        total_for(totals, changes) == total_for(before, changes) +% addend.part_for(changes)
+      } by {
+        merge_adds(before, totals, addend, changes)
+      }
     } else {
       totals.push(addend)
     }
@@ -61,6 +95,18 @@ pub fn combined(take addends: List<Addend>) -> List<Addend> {
 
   totals.retain(total => total.weight != 0)
   totals
+}
+
+proof fn merge_adds(before: [Addend], after: [Addend], addend: Addend, changes: [u32]) {
+  spec last = before.size - 1
+
+  require last >= 0, before[last].cell == addend.cell
+  require after
+    == before.with_item_at(last, Addend { ..addend, weight: before[last].weight +% addend.weight })
+
+  claim total_for(after, changes) == total_for(before, changes) +% addend.part_for(changes)
+
+  prove after[last].part_for(changes) == before[last].part_for(changes) +% addend.part_for(changes)
 }
 
 pub data System { cells: List<Cell>, xors: List<XorEquation> = [], sums: List<SumEquation> = [] }

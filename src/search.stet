@@ -3,7 +3,7 @@
 // The search is depth first, a cell at a time. It only skips values that can't lead to a solution,
 // so if it ends without one, there is none.
 import ./budget { Budget }
-import ./equations { Cell, SumEquation, System, changes_to, total_for }
+import ./equations { Cell, SumEquation, System, changes_by, total_for }
 import ./guide { Guide, Term }
 import ./linear { Solutions }
 import ./sums { Reach }
@@ -21,14 +21,14 @@ pub fn solve(take system: System, favorites: [u8], edit budget: Budget) -> List<
 }
 
 fn is_in_reach(equation: SumEquation, cells: [Cell]) -> Bool {
-  claim every bytes: List<u8> {
-    if equation.is_met_by(changes_to(cells, bytes)) { result }
+  claim every flips: List<u8> {
+    if equation.is_met_by(changes_by(cells, flips)) { result }
   }
 
   var reach = Reach.new()
   for done, addend in equation.addends {
-    invariant every bytes: List<u8> {
-      reach.allows(total_for(equation.addends[..done], changes_to(cells, bytes)))
+    invariant every flips: List<u8> {
+      reach.allows(total_for(equation.addends[..done], changes_by(cells, flips)))
     }
 
     reach.add(cells[addend.cell], addend.weight)

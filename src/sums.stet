@@ -3,7 +3,9 @@
 part proofs/sums
 
 import ./budget { Budget }
-import ./equations { Addend, Cell, SumEquation, Toggle, XorEquation, combined }
+import ./equations {
+  Addend, Cell, SumEquation, Toggle, XorEquation, changes_by, combined, toggled_by, total_for,
+}
 
 // Returns the equations, and after them some that they imply.
 //
@@ -15,10 +17,21 @@ pub fn with_implied(
   cell_count: Size,
   edit budget: Budget,
 ) -> List<SumEquation> {
+  claim if succeeds {
+    every equation in result { follows(equation, equations) }
+  }
+
   var all = copy equations
   var rows = Rows { ending_at: List.filled(cell_count, List<Row>()) }
-  for equation in equations { rows.file(Row { equation }) }
+  for equation in equations {
+    invariant rows.follow(equations)
+
+    rows.file(Row { equation })
+  }
+
   for cell in reverse 0..cell_count {
+    invariant rows.follow(equations) and every equation in all { follows(equation, equations) }
+
     var ending_here = replace(edit rows.ending_at[cell], [])
 
     // The weight with the fewest factors of 2 divides the others. A short row keeps them short.
@@ -32,6 +45,8 @@ pub fn with_implied(
     pivot.multiply(odd_inverse(pivot.last_weight() >> twos))
     if pivot.is_implied { all.push(pivot.equation) }
     while ending_here.pop() is some(row) {
+      invariant rows.follow(equations) and all_follow(ending_here, equations)
+
       factor = row.last_weight() >> twos
       rows.file(row.minus(pivot, factor, edit budget))
     }
@@ -48,12 +63,32 @@ pub fn with_implied(
   all
 }
 
+// Any changes that meet all of the given equations meet this one too.
+spec fn follows(equation: SumEquation, given: [SumEquation]) -> Bool {
+  every changes: List<u32> {
+    if every known in given { known.is_met_by(changes) } { equation.is_met_by(changes) }
+  }
+}
+
+spec fn all_follow(rows: [Row], given: [SumEquation]) -> Bool {
+  every row in rows { follows(row.equation, given) }
+}
+
+spec fn Rows.follow(self, given: [SumEquation]) -> Bool {
+  (every rows in @ending_at { all_follow(rows, given) })
+    and every equation in @contradictions { follows(equation, given) }
+}
+
 type Row { equation: SumEquation, is_implied: Bool = false }
 
 // Each row waits under its last cell. One with no cells can only be met if its target is 0.
 type Rows { ending_at: List<List<Row>>, contradictions: List<SumEquation> = [] }
 
 fn Rows.file(edit self, take row: Row) {
+  claim every given: List<SumEquation> {
+    if (old self).follow(given) and follows(row.equation, given) { @follow(given) }
+  }
+
   if row.equation.addends.last()?.cell is some(cell) {
     @ending_at[cell].push(row)
   } else if row.equation.target != 0 {
@@ -67,10 +102,33 @@ fn Row.last_weight(self) -> u32 { @equation.addends[@equation.addends.size - 1].
 
 // Only the addends from the other row's first cell on are visited, so a short one costs little.
 fn Row.minus(take self, other: Row, factor: u32, edit budget: Budget) -> Row {
+  claim if succeeds {
+    every changes: List<u32> {
+      if @equation.is_met_by(changes) and other.equation.is_met_by(changes) {
+        result.equation.is_met_by(changes)
+      }
+    }
+  }
+
   var equation = take @equation
   start = equation.addends.partition_point(addend => addend.cell < other.first_cell())
   var tail = equation.addends.split_off(start)
-  for addend in other.equation.addends {
+  spec own_tail = tail
+  for done, addend in other.equation.addends {
+    invariant every changes: List<u32> {
+      total_for(tail, changes)
+        == total_for(own_tail, changes)
+          -% factor *% total_for(other.equation.addends[..done], changes)
+    }
+
+    prove every changes: List<u32> {
+      total_for(tail + [Addend { ..addend, weight: u32(0) -% factor *% addend.weight }], changes)
+        == total_for(own_tail, changes)
+          -% factor *% total_for(other.equation.addends[..done + 1], changes)
+    } by {
+      subtracts_one_more(tail, other.equation.addends, done, factor, changes)
+    }
+
     tail.push(Addend { ..addend, weight: u32(0) -% factor *% addend.weight })
   }
 
@@ -81,7 +139,18 @@ fn Row.minus(take self, other: Row, factor: u32, edit budget: Budget) -> Row {
 }
 
 fn Row.multiply(edit self, factor: u32) {
+  claim every changes: List<u32> {
+    if (old self).equation.is_met_by(changes) { @equation.is_met_by(changes) }
+  }
+
   for edit addend in @equation.addends { addend.weight = addend.weight *% factor }
+  prove every changes: List<u32> {
+    total_for(@equation.addends, changes)
+      == total_for((old self).equation.addends, changes) *% factor
+  } by {
+    total_scales((old self).equation.addends, @equation.addends, factor, changes)
+  }
+
   @equation.addends.retain(addend => addend.weight != 0)
   @equation.target = @equation.target *% factor
 }
@@ -105,13 +174,53 @@ pub fn odd_inverse(odd: u32) -> u32 {
 
 // The lowest bit that a sum's cells can change has no carry into it, so it's an XOR condition too.
 pub fn parity(equation: SumEquation, cells: [Cell]) -> XorEquation? {
+  claim if result is some(condition) {
+    every flips: List<u8> {
+      if equation.is_met_by(changes_by(cells, flips)) { condition.is_met_by(flips) }
+    }
+  }
+
   twos = try equation.addends.map(addend => addend.weight.trailing_zeros()).min()
+  prove every addend in equation.addends { addend.weight.trailing_zeros() >= twos }
   var toggles = List<Toggle>()
-  for addend in equation.addends {
-    if addend.weight.trailing_zeros() != twos { continue }
-    var by_bit = [u32(0); 8]
-    by_bit[cells[addend.cell].shift()] = 1
-    toggles.push(Toggle { cell: addend.cell, by_bit })
+  for done, addend in equation.addends {
+    invariant every flips: List<u8> {
+      twos >= 32
+        or has_parity(
+          total_for(equation.addends[..done], changes_by(cells, flips)),
+          twos,
+          toggled_by(toggles, flips),
+        )
+    }
+
+    spec earlier = toggles
+    if addend.weight.trailing_zeros() == twos {
+      var by_bit = [u32(0); 8]
+      by_bit[cells[addend.cell].shift()] = 1
+      toggles.push(Toggle { cell: addend.cell, by_bit })
+    }
+
+    prove every flips: List<u8> {
+      twos >= 32
+        or has_parity(
+          total_for(equation.addends[..done + 1], changes_by(cells, flips)),
+          twos,
+          toggled_by(toggles, flips),
+        )
+    } by {
+      total_grows(equation.addends[..done], addend, changes_by(cells, flips))
+      if twos < 32 {
+        parity_grows(
+          total_for(equation.addends[..done], changes_by(cells, flips)),
+          twos,
+          earlier,
+          toggles,
+          addend,
+          cells,
+          flips,
+        )
+      }
+    }
   }
 
   XorEquation { toggles, target: (equation.target >> twos) & 1 }
