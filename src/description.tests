@@ -1,3 +1,6 @@
+import random
+import ./model
+
 const sample = """
   # Every part of the format.
   check boot sum16 over 0-0xff 0x180-0X1FF at 0x1fe little words negated init 7
@@ -41,6 +44,42 @@ test "reads every part of the format" {
   ]
 
   expect description.kept == [span(0x104, 0x106)]
+}
+
+// Writes a check as README.md says to, with its clauses in any order.
+fn line_for(check: Check, edit rng: random.Rng) -> Text {
+  ranges = check.spans.map(read => "{read.start}-0x{(read.end - 1).hex(1)}")
+  var clauses: List<Text> = ["over {ranges.join(" ")}", "init {check.init}"]
+  if check.order == :little or rng.chance(0.5) { clauses.push(check.order.name) }
+  clauses.push(match check.expected {
+    :constant(value) => "equals 0x{value.hex(1)}"
+    :stored(address) => "at {address}"
+  })
+
+  family = match check.formula {
+    :sum(sum) => {
+      if sum.word_size > 1 { clauses.push("words") }
+      if sum.finish != :plain { clauses.push(sum.finish.name) }
+      "sum"
+    }
+    :xor => "xor"
+    :crc(crc) => {
+      clauses.extend(["poly {crc.poly}", "xorout {crc.xor_out}"])
+      if crc.is_reflected { clauses.push("reflected") }
+      "crc"
+    }
+  }
+
+  rng.shuffle(edit clauses)
+  "check {check.name} {family}{8 * check.size} {clauses.join(" ")}"
+}
+
+// The proofs start from what's read here, so a misread clause would pass them all.
+test "every kind of check reads back as it was written" (seed: u32) {
+  var rng = random.new(seed), lines = List<Text>()
+  written = List.filled_by(8, i => model.random_check(edit rng, "c{i}", 512, max_size: 4))
+  for check in written { lines.push(line_for(check, edit rng)) }
+  expect parse(lines.join("\n"), 512) == Description { checks: written }
 }
 
 test "accepts a file from a Windows editor" {
