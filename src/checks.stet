@@ -146,9 +146,7 @@ fn Check.sum_total(self, sum: Sum, rom: [u8]) -> u32 {
   claim result == checksums.total_after(self, rom, @spans.size)
 
   var total = @init
-  for done, span in @spans {
-    invariant total == checksums.total_after(self, rom, done)
-
+  for span in @spans {
     total = add_words(total, rom[span.start..span.end], sum.word_size, @order)
   }
 
@@ -160,9 +158,7 @@ fn Check.xor_value(self, rom: [u8]) -> u32 {
   claim result == checksums.total_after(self, rom, @spans.size)
 
   var total = @init
-  for done, span in @spans {
-    invariant total == checksums.total_after(self, rom, done)
-
+  for span in @spans {
     total = xor_words(total, rom[span.start..span.end], @size, @order)
   }
 
@@ -209,8 +205,6 @@ fn Check.reflected_register(self, parameters: Crc, rom: [u8]) -> u32 {
 
   tables = crc.Crc.of(reflect(parameters.poly, @width()))
   var register = reflect(@init, @width())
-  proof reflect_mirrors(parameters.poly, @size)
-  proof reflect_mirrors(@init, @size)
   for done, span in @spans {
     invariant register == mirrored(checksums.total_after(self, rom, done), @size)
 
@@ -233,9 +227,6 @@ fn update(tables: crc.Crc, start: u32, bytes: [u8], is_reflected: Bool) -> u32 {
   if is_reflected { return tables.update_portable(start, bytes) }
   var register = start, at = 0
   while at < bytes.size {
-    invariant register
-      == crc.Crc.register_after(start, tables.polynomial(), as_fed(bytes, false), at)
-
     end = min(at + reversal_size, bytes.size)
     piece = reverse_each(bytes[at..end])
     proof piece_continues(start, tables.polynomial(), as_fed(bytes, false), at, piece, end - at)
@@ -265,7 +256,6 @@ simd fn add_lanes(bytes: [u8]) -> [u32; lane_count] {
 
   var totals = [u32(0); lane_count], at = 0
   while at + lane_count <= bytes.size {
-    invariant at % lane_count == 0
     invariant every lane in 0..lane_count { totals[lane] == lane_after(:adding, bytes, lane, at) }
 
     proof lanes_take_row(:adding, bytes, at, lane_count)
@@ -283,7 +273,6 @@ simd fn xor_lanes(bytes: [u8]) -> [u8; lane_count] {
 
   var totals = [u8(0); lane_count], at = 0
   while at + lane_count <= bytes.size {
-    invariant at % lane_count == 0
     invariant every lane in 0..lane_count { totals[lane] == lane_after(:xoring, bytes, lane, at) }
 
     proof lanes_take_row(:xoring, bytes, at, lane_count)

@@ -21,14 +21,6 @@ pub proof fn only_reads_matter(check: Check, one: [u8], other: [u8]) {
   prove every span in check.spans {
     bytes_in(one, span.start, span.end) == bytes_in(other, span.start, span.end)
   }
-
-  prove every count in 0..check.spans.size + 1 {
-    total_after(check, one, count) == total_after(check, other, count)
-  }
-
-  prove if check.expected is :stored(start) {
-    bytes_in(one, start, start + check.size) == bytes_in(other, start, start + check.size)
-  }
 }
 
 pub spec fn expected(check: Check, rom: [u8]) -> Int {

@@ -66,7 +66,6 @@ pub fn Spares.new(permitted: [u8]) -> Spares {
     mask = permitted[start]
     end = start
       + (permitted[start..].find_where(other => other != mask) else permitted.size - start)
-    prove every address in start..end { permitted[address] == mask }
     if mask != 0 { spans.push(Spare { span: Span { start, end }, mask }) }
     start = end
   }
@@ -211,23 +210,11 @@ fn cut(spares: Spares, edges: [Size]) -> List<Spare> {
   }
 
   var pieces = List<Spare>()
-  for done, spare in spares.spans {
-    invariant lists_below(
-      pieces,
-      spares.permitted,
-      if done < spares.spans.size { spares.spans[done].span.start } else { spares.permitted.size },
-    )
-    invariant every piece in pieces {
-      every edge in edges { not (piece.span.start < edge < piece.span.end) }
-    }
-
+  for spare in spares.spans {
     var start = spare.span.start
     while start < spare.span.end {
       invariant spare.span.start <= start <= spare.span.end
         and lists_below(pieces, spares.permitted, start)
-      invariant every piece in pieces {
-        every edge in edges { not (piece.span.start < edge < piece.span.end) }
-      }
 
       next_edge = edges.get(edges.partition_point(edge => edge <= start))
       end = min(next_edge else spare.span.end, spare.span.end)
@@ -252,14 +239,7 @@ fn mark(edit runs: [Run], footprint: [Span], goal: Size) {
     }
   }
 
-  for done, span in footprint {
-    invariant every at, run in runs { extends(run, (old runs)[at]) }
-    invariant every earlier in footprint[..done] {
-      every run in runs {
-        if earlier.has(run.span.start) { run.goals.has(goal) }
-      }
-    }
-
+  for span in footprint {
     first = runs.partition_point(run => run.span.start < span.start)
     end = runs.partition_point(run => run.span.start < span.end)
     for edit run in runs[first..end] {
@@ -308,8 +288,6 @@ pub fn Group.cells(self, job: Job, run_limit: Int, variation: Int) -> List<Cell>
 
   var cells = List<Cell>(), is_placed = List.filled(@runs.size, false)
   for index in @run_order(run_limit, variation) {
-    invariant is_placed.size == @runs.size
-    invariant every cell in cells { is_spare_byte(cell, job.rom, job.permitted) }
     invariant every at, run in @runs {
       if is_placed[at] {
         has_cells(cells, run.span.start, min(run.span.end, run.span.start + run_limit))

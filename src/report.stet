@@ -50,7 +50,6 @@ fn patch_text(before: [u8], after: [u8]) -> Text {
   var lines = "", count = 0
   for address, byte in after {
     invariant lines == patch_lines(before, after, address)
-    invariant count == range_list(0, address).count(at => before[at] != after[at])
 
     if byte == before[address] { continue }
     lines.add("0x{address.hex(digits)}: {before[address].hex(2)} -> {byte.hex(2)}\n")

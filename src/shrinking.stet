@@ -39,6 +39,8 @@ pub fn smaller_conflict(
   var reduction = Reduction.new(goals)
   while reduction.next_try() is some(rest) {
     invariant are_goals_of(job, reduction.items)
+
+    // The goals only give way to fewer that have been refuted themselves.
     invariant reduction.items == goals or was_refuted(job, reduction.items)
 
     reduction.record(conflict_among(rest, job, spares, edit budget) catch _ { break })

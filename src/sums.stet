@@ -163,6 +163,7 @@ pub fn odd_inverse(odd: u32) -> u32 {
   var inverse = odd
   proof odd_square(odd)
   for round in 0..4 {
+    // The product is 1 in these low bits.
     invariant (odd *% inverse) & good_bits(round) == 1
 
     proof inverse_improves(odd, inverse, round)
@@ -181,7 +182,6 @@ pub fn parity(equation: SumEquation, cells: [Cell]) -> XorEquation? {
   }
 
   twos = try equation.addends.map(addend => addend.weight.trailing_zeros()).min()
-  prove every addend in equation.addends { addend.weight.trailing_zeros() >= twos }
   var toggles = List<Toggle>()
   for done, addend in equation.addends {
     invariant every flips: List<u8> {
@@ -208,7 +208,6 @@ pub fn parity(equation: SumEquation, cells: [Cell]) -> XorEquation? {
           toggled_by(toggles, flips),
         )
     } by {
-      total_grows(equation.addends[..done], addend, changes_by(cells, flips))
       if twos < 32 {
         parity_grows(
           total_for(equation.addends[..done], changes_by(cells, flips)),

@@ -23,10 +23,7 @@ proof fn lanes_take_row(combining: Combining, bytes: [u8], at: Int, count: Int) 
       == if lane < count { combining.apply(earlier, u32(bytes[at + lane])) } else { earlier }
   }
 
-  if count > 0 {
-    lanes_take_row(combining, bytes, at, count - 1)
-    prove (at + count - 1) % lane_count == count - 1
-  }
+  if count > 0 { lanes_take_row(combining, bytes, at, count - 1) }
 }
 
 // The total once the first `lanes` lanes, as they are after `count` bytes, have gone into it.
@@ -51,7 +48,6 @@ proof fn worth_distributes(words: Words, total: u32, a: u32, b: u32, offset: Int
 
   place = words.place(offset)
   prove in_place(a ^ b, place) == in_place(a, place) ^ in_place(b, place) by bits
-  prove in_place(a +% b, place) == in_place(a, place) +% in_place(b, place) by { cases place }
   regroup(words.combining, total, in_place(a, place), in_place(b, place))
 }
 
@@ -101,7 +97,7 @@ proof fn lanes_keep_places(words: Words, byte: u32, at: Int) {
   require 0 <= at
   claim words.worth(byte, at % lane_count) == words.worth(byte, at)
 
-  prove at % lane_count % words.size == at % words.size by { cases words.size }
+  prove at % lane_count % words.size == at % words.size
 }
 
 proof fn merged_is_total(words: Words, start: u32, bytes: [u8], count: Int) {
@@ -135,21 +131,17 @@ proof fn mirrors_back(value: u32, xor_out: u32, size: WordSize) {
   claim (mirrored(mirrored(value, size), size) ^ xor_out) & low_bits(8 * size)
     == (value ^ xor_out) & low_bits(8 * size) by bits
   claim (value ^ xor_out) & low_bits(8 * size) == Int(value ^ xor_out) % (1 << (8 * size))
-
-  mask_is_modulus(value ^ xor_out, size)
 }
 
 proof fn mask_is_modulus(value: u32, size: WordSize) {
-  claim value & low_bits(8 * size) == Int(value) % (1 << (8 * size)) by { cases size }
+  claim value & low_bits(8 * size) == Int(value) % (1 << (8 * size))
 }
 
 proof fn finishes(total: u32, size: WordSize) {
   spec modulus = 1 << (8 * size)
-  claim Int(u32(0) -% total) % modulus == (modulus - Int(total) % modulus) % modulus by {
-    cases size
-  }
+  claim Int(u32(0) -% total) % modulus == (modulus - Int(total) % modulus) % modulus
 
-  claim Int(~total) % modulus == modulus - 1 - Int(total) % modulus by { cases size }
+  claim Int(~total) % modulus == modulus - 1 - Int(total) % modulus
 }
 
 proof fn piece_continues(start: u32, poly: u32, whole: [u8], at: Int, piece: [u8], count: Int) {

@@ -20,12 +20,9 @@ proof fn byte_survives(value: u32, twos: Int, fixed_bits: u32, rest: u32) {
   claim u8.wrap(((value <<% twos) +% rest) >> twos) == u8.wrap(value)
 
   prove rest & (u32.max_value() >> (24 - twos)) == 0 by bits
-  prove u8.wrap(((value <<% twos) +% rest) >> twos) == u8.wrap(value) by { cases twos }
 }
 
 proof fn low_bytes_multiply(a: u32, b: u32, factor: u32) {
   require u8.wrap(a) == u8.wrap(b)
   claim u8.wrap(a *% factor) == u8.wrap(b *% factor)
-
-  prove Int(a) * factor == Int(b) * factor + 256 * ((Int(a) / 256 - Int(b) / 256) * factor)
 }

@@ -17,7 +17,6 @@ proof fn reach_grows(before: Reach, after: Reach, cell: Cell, weight: u32, total
   prove units <= most and most <= 255 by bits
   low_bits_stay_clear(before.fixed_bits, total, weight, cell.change_to(byte))
   steps = if signed < 0 { most - units } else { units }
-  above = total -% before.lowest
   distributes(weight, units, cell.units(cell.value))
   distributes(weight, at_lowest, cell.units(cell.value))
   distributes(weight, units, at_lowest)
@@ -28,9 +27,7 @@ proof fn reach_grows(before: Reach, after: Reach, cell: Cell, weight: u32, total
     weight *% at_lowest,
     weight *% cell.units(cell.value),
   )
-  prove total +% weight *% cell.change_to(byte) -% after.lowest
-    == above +% weight *% (units -% at_lowest)
-  prove weight *% (units -% at_lowest) == u32.wrap(signed.abs() * steps) by { cases signed < 0 }
+  prove weight *% (units -% at_lowest) == u32.wrap(signed.abs() * steps)
   prove 0 <= signed.abs() * steps <= signed.abs() * most
 }
 
@@ -64,14 +61,6 @@ pub proof fn scaled_by_twos(weight: u32, change: u32) {
   claim weight *% change == ((weight >> twos) *% change) <<% twos
 
   prove twos < 32 and weight == (weight >> twos) <<% twos and (weight >> twos) & 1 == 1 by bits
-  shift_is_product(weight >> twos, twos)
-  shift_is_product((weight >> twos) *% change, twos)
-  factors_swap(weight >> twos, u32(1) <<% twos, change)
-}
-
-proof fn shift_is_product(value: u32, count: Int) {
-  require 0 <= count < 32
-  claim value <<% count == value *% (u32(1) <<% count) by { cases count }
 }
 
 pub proof fn factors_swap(a: u32, b: u32, c: u32) { claim (a *% b) *% c == (a *% c) *% b }
@@ -100,10 +89,6 @@ spec fn good_bits(round: Int) -> u32 {
 proof fn odd_square(odd: u32) {
   require odd & 1 == 1
   claim (odd *% odd) & 0x3 == 1
-
-  half = odd >> 1
-  prove odd == half *% 2 +% 1
-  prove odd *% odd == (half *% half +% half) *% 4 +% 1
 }
 
 // If the product is 1 + e, the next one is 1 - e^2.
@@ -116,13 +101,9 @@ proof fn inverse_improves(odd: u32, inverse: u32, round: Int) {
   excess = product / unit
   prove product == excess *% unit +% 1 by { cases round }
   prove odd *% (inverse *% (u32(2) -% product)) == product *% (u32(2) -% product)
-  prove product *% (u32(2) -% product) == u32(1) -% (excess *% excess) *% (unit *% unit) by {
-    cases round
-  }
+  prove product *% (u32(2) -% product) == u32(1) -% (excess *% excess) *% (unit *% unit)
 
-  prove (u32(1) -% (excess *% excess) *% (unit *% unit)) & good_bits(round + 1) == 1 by {
-    cases round
-  }
+  prove (u32(1) -% (excess *% excess) *% (unit *% unit)) & good_bits(round + 1) == 1
 }
 
 proof fn total_grows(addends: [Addend], last: Addend, changes: [u32]) {
@@ -141,8 +122,6 @@ proof fn total_scales(addends: [Addend], scaled: [Addend], factor: u32, changes:
   if addends.size > 0 {
     last = addends.size - 1
     total_scales(addends[..last], scaled[..last], factor, changes)
-    total_grows(addends[..last], addends[last], changes)
-    total_grows(scaled[..last], scaled[last], changes)
     factors_swap(addends[last].weight, factor, changes.get(addends[last].cell) else 0)
     distributes_over_sum(
       factor,
@@ -175,7 +154,6 @@ proof fn subtracts_one_more(
     == total_for(tail, changes) +% factor *% total_for(other[..done], changes)
 
   total_grows(tail, negated, changes)
-  total_grows(other[..done], other[done], changes)
   negated_product(factor, other[done].weight, changes.get(other[done].cell) else 0)
   distributes_over_sum(factor, total_for(other[..done], changes), other[done].part_for(changes))
 }
@@ -209,9 +187,6 @@ proof fn product_parity(weight: u32, change: u32, twos: Int) {
 proof fn odd_keeps_parity(odd: u32, value: u32) {
   require odd & 1 == 1
   claim (odd *% value) & 1 == value & 1
-
-  prove odd == (odd >> 1) *% 2 +% 1
-  prove odd *% value == ((odd >> 1) *% value) *% 2 +% value
 }
 
 proof fn shifted_parity(value: u32, count: Int, twos: Int) {
