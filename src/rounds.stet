@@ -96,6 +96,8 @@ pub fn changes_for(
   favorites: [u8],
   edit budget: Budget,
 ) -> List<Change>? fails Stopped {
+  // Only the budget knows the time, and running out of it is never taken for an answer.
+  claim never uses Clock except [Budget.spend]
   claim if succeeds { Budget.spend never failed }
   claim if succeeds and result is none { search.solve returned none }
 
