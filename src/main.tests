@@ -72,6 +72,16 @@ test "a patch in spare space is kept" with scenarios {
   })
 }
 
+test "a comment ends with its line, even if that's at a bare carriage return" with scenarios {
+  with_checks(needs_one_more + " # padding\rkeep 7", () => {
+    expect run_command("rom checks -o out").exit_code == 0
+    expect read_file("out") == "ABCD0010"
+
+    write_file("two", "check a sum8 over 0 equals 0x41 # passes\rcheck b sum8 over 1 equals 0\r")
+    expect run_command("rom two").exit_code == 1
+  })
+}
+
 test "an impossible job names its checks, and leaves the output as it was" with scenarios {
   with_checks(needs_one_more + "\ncheck wide sum16 over 0-7 equals 0x1ca", () => {
     write_file("out", "old")
