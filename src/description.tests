@@ -82,6 +82,43 @@ test "every kind of check reads back as it was written" (seed: u32) {
   expect parse(lines.join("\n"), 512) == Description { checks: written }
 }
 
+// A line that's lost is worse than one that's refused, since it may be a check or a `keep`.
+test "every line is read, however it ends and whatever comments it has" (seed: u32) {
+  var rng = random.new(seed), written = Description {}, text = ""
+  for index in 0..12 {
+    start = rng.below(512)
+    bytes = span(start, start + 1 + rng.below(512 - start))
+    range = "{bytes.start}-{bytes.end - 1}"
+    match if index == 0 { 0 } else { rng.below(4) } {
+      0 => {
+        check = model.random_check(edit rng, "c{index}", 512, max_size: 4)
+        written.checks.push(check)
+        text.add(line_for(check, edit rng))
+      }
+      1 => {
+        mask = u8(rng.below(256))
+        written.spares.push(Spare { span: bytes, mask })
+        text.add("\tspare {range} mask {mask}")
+      }
+      2 => {
+        written.kept.push(bytes)
+        text.add("keep\t{range}")
+      }
+      else => {}
+    }
+
+    text.add(["", " ", "#", " # keep 1 # café"][rng.below(4)])
+    text.add(["\n", "\r\n", "\r"][rng.below(3)])
+  }
+
+  expect parse(text, 512) == written
+}
+
+test "a mistake has the number of its line, however the lines end" {
+  ending = each("\n", "\r\n", "\r")
+  expect parse("spare 0 # one{ending}{ending}oops{ending}", 16) fails Mistake { line_number: 3, .. }
+}
+
 test "accepts a file from a Windows editor" {
   expect parse("\u{feff}" + sample.replace("\n", "\r\n"), 512) == parse(sample, 512)
 }
