@@ -11,7 +11,7 @@ pub data Mistake { line_number: Int?, message: Text }
 
 pub fn parse(text: Str, rom_size: Size) -> Description fails Mistake {
   var description = Description {}, names = Set<Text>()
-  for index, full_line in text.trim_prefix("\u{feff}").lines() {
+  for index, full_line in lines_of(text) {
     (content, _) = full_line.cut('#')
     var line = Line { number: index + 1, words: content.words().list(), rom_size }
     match line.next_word() else continue {
@@ -37,6 +37,11 @@ pub fn parse(text: Str, rom_size: Size) -> Description fails Mistake {
   }
 
   description
+}
+
+// `lines` alone wouldn't end a line at a bare CR, so a comment would swallow the lines after it.
+fn lines_of(text: Str) -> List<Text> {
+  text.replace("\r\n", "\n").replace("\r", "\n").lines().map(line => copy line)
 }
 
 type Line { number: Int, words: List<Str>, rom_size: Size, at: Size = 0 }
