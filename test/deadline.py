@@ -25,10 +25,21 @@ def ends_in_time(name, lines):
     assert result.returncode in (0, 3), (name, result.returncode, result.stderr)
 
 
-whole = f"check whole crc16 poly 0x1021 over 0-{SIZE - 1} equals 1"
-spares = [f"spare {start}-{start + 3}" for start in PIECES]
-ranges = " ".join(f"{start}-{start + 5}" for start in PIECES)
-ends_in_time("many ranges", [f"check sum sum16 over {ranges} equals 1", whole] + spares)
+def dealt(kind, count):
+    """Deals the first six bytes of each piece to that many checks, in turn."""
+    for index in range(count):
+        ranges = " ".join(f"{start}-{start + 5}" for start in PIECES[index::count])
+        yield f"check c{index} {kind} over {ranges} equals 1"
 
-banks = [f"check c{start} sum8 over {start}-{start + 5} equals 1" for start in PIECES]
-ends_in_time("many checks", banks + [whole] + spares)
+
+# This links all the checks, and can be mended by two bytes that no other reads.
+WHOLE = [f"check whole crc16 poly 0x1021 over 0-{SIZE - 1} equals 1", "spare 6-7"]
+SPARES = {
+    "one spare line": [f"spare 0-{SIZE - 1}"],
+    "a spare line for each piece": [f"spare {start}-{start + 3}" for start in PIECES],
+}
+
+for kind in ("sum8", "sum16 words", "xor8", "crc16 poly 0x8005"):
+    for count in (1, 512, len(PIECES)):
+        for name, spares in SPARES.items():
+            ends_in_time((kind, count, name), [*dealt(kind, count), *WHOLE, *spares])
