@@ -128,14 +128,17 @@ pub fn Goal.is_met(self) -> Bool { @computed == @expected }
 
 pub fn System.new(goals: [Goal], cells: [Cell], edit budget: Budget) -> System {
   var system = System { cells }
+  index = CellIndex.new(cells)
   for goal in goals {
-    budget.spend(cells.size * (1 + goal.check.spans.size))
     match goal.check.formula {
-      :sum(sum) => system.sums.push(sum_equation(goal, sum, cells))
-      :xor => system.xors.push(xor_equation(goal, word_toggles(goal.check, cells), cells))
+      :sum(sum) => system.sums.push(sum_equation(goal, sum, cells, index, edit budget))
+      :xor => {
+        toggles = word_toggles(goal.check, goal.check.spans, index, edit budget)
+        system.xors.push(xor_equation(goal, toggles, index, edit budget))
+      }
       :crc(crc) => {
-        toggles = crc_toggles(goal.check, crc, cells, edit budget)
-        system.xors.push(xor_equation(goal, toggles, cells))
+        toggles = crc_toggles(goal.check, crc, index, edit budget)
+        system.xors.push(xor_equation(goal, toggles, index, edit budget))
       }
     }
   }
@@ -143,29 +146,50 @@ pub fn System.new(goals: [Goal], cells: [Cell], edit budget: Budget) -> System {
   system
 }
 
-// Calls `visit` with the position of each cell in the span, last first, and its offset there.
-fn each_cell_in<E>(span: Span, cells: [Cell], visit: fn(Size, Size) fails E) {
-  for index, cell in reverse cells {
-    if span.has(cell.address) { visit(index, cell.address - span.start) }
-  }
+// The cells' addresses in order, each with its cell's position.
+type CellIndex { entries: List<(Size, Size)> }
+
+fn CellIndex.new(cells: [Cell]) -> CellIndex {
+  var entries = List<(Size, Size)>()
+  for position, cell in cells { entries.push((cell.address, position)) }
+  entries.sort_by_int(((address, _)) => address)
+  CellIndex { entries }
 }
 
-fn sum_equation(goal: Goal, sum: Sum, cells: [Cell]) -> SumEquation {
+const steps_per_lookup = 20
+
+// Returns the position of each cell in the span and its offset there, from the span's end back.
+fn CellIndex.cells_in(self, span: Span, edit budget: Budget) -> List<(Size, Size)> {
+  first = @entries.partition_point(((address, _)) => address < span.start)
+  end = @entries.partition_point(((address, _)) => address < span.end)
+  budget.spend(steps_per_lookup + end - first)
+  var found = List<(Size, Size)>()
+  for (address, cell) in reverse @entries[first..end] { found.push((cell, address - span.start)) }
+  found
+}
+
+fn sum_equation(
+  goal: Goal,
+  sum: Sum,
+  cells: [Cell],
+  index: CellIndex,
+  edit budget: Budget,
+) -> SumEquation {
   check = goal.check
   one = u32(1) << (32 - check.width())
   minus_one = u32(0) -% one
   sign = if sum.finish == :plain { one } else { minus_one }
   var addends = List<Addend>()
   for span in check.spans {
-    each_cell_in(span, cells, (cell, offset) => {
+    for (cell, offset) in index.cells_in(span, edit budget) {
       addends.push(Addend { cell, weight: sign <<% check.order.shift(offset, sum.word_size) })
-    })
+    }
   }
 
   if check.stored_span() is some(stored) {
-    each_cell_in(stored, cells, (cell, offset) => {
+    for (cell, offset) in index.cells_in(stored, edit budget) {
       addends.push(Addend { cell, weight: minus_one <<% check.order.shift(offset, check.size) })
-    })
+    }
   }
 
   for edit addend in addends { addend.weight = addend.weight <<% cells[addend.cell].shift() }
@@ -173,38 +197,47 @@ fn sum_equation(goal: Goal, sum: Sum, cells: [Cell]) -> SumEquation {
 }
 
 // `toggles` says how the computed value changes. This adds how the stored one does.
-fn xor_equation(goal: Goal, take toggles: List<Toggle>, cells: [Cell]) -> XorEquation {
+fn xor_equation(
+  goal: Goal,
+  take toggles: List<Toggle>,
+  index: CellIndex,
+  edit budget: Budget,
+) -> XorEquation {
   if goal.check.stored_span() is some(stored) {
-    add_word_toggles(edit toggles, goal.check, stored, cells)
+    toggles.append(word_toggles(goal.check, [stored], index, edit budget))
   }
 
   XorEquation { toggles, target: goal.computed ^ goal.expected }
 }
 
-fn word_toggles(check: Check, cells: [Cell]) -> List<Toggle> {
+fn word_toggles(
+  check: Check,
+  spans: [Span],
+  index: CellIndex,
+  edit budget: Budget,
+) -> List<Toggle> {
   var toggles = List<Toggle>()
-  for span in check.spans { add_word_toggles(edit toggles, check, span, cells) }
+  for span in spans {
+    for (cell, offset) in index.cells_in(span, edit budget) {
+      var by_bit = [u32(0); 8]
+      for bit in 0..8 {
+        by_bit[bit] = u32(1) << (bit + check.order.shift(offset, check.size))
+      }
+
+      toggles.push(Toggle { cell, by_bit })
+    }
+  }
+
   toggles
 }
 
-fn add_word_toggles(edit toggles: List<Toggle>, check: Check, span: Span, cells: [Cell]) {
-  each_cell_in(span, cells, (cell, offset) => {
-    var by_bit = [u32(0); 8]
-    for bit in 0..8 {
-      by_bit[bit] = u32(1) << (bit + check.order.shift(offset, check.size))
-    }
-
-    toggles.push(Toggle { cell, by_bit })
-  })
-}
-
 // Flipping a bit that has n more bits after it toggles x^(n + width), modulo the polynomial.
-fn crc_toggles(check: Check, crc: Crc, cells: [Cell], edit budget: Budget) -> List<Toggle> {
+fn crc_toggles(check: Check, crc: Crc, index: CellIndex, edit budget: Budget) -> List<Toggle> {
   modulus = Modulus { poly: crc.poly, width: check.width() }
   var toggles = List<Toggle>(), bytes_in_later_spans = 0, exponent = 0, power = u32(1)
   for span in reverse check.spans {
     length = span.end - span.start
-    each_cell_in(span, cells, (cell, offset) => {
+    for (cell, offset) in index.cells_in(span, edit budget) {
       // The power that one byte leaves is the one that the byte before it needs.
       wanted = 8 * (bytes_in_later_spans + length - 1 - offset) + modulus.width
       budget.spend(if wanted == exponent { 8 } else { 500 })
@@ -222,7 +255,7 @@ fn crc_toggles(check: Check, crc: Crc, cells: [Cell], edit budget: Budget) -> Li
 
       exponent = wanted + 8
       toggles.push(Toggle { cell, by_bit })
-    })
+    }
 
     bytes_in_later_spans += length
   }

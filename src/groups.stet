@@ -2,6 +2,7 @@
 // search.
 import graph
 import random
+import ./budget { Budget }
 import ./checks { Span }
 import ./checksums
 import ./description { Spare }
@@ -258,6 +259,10 @@ pub fn Group.is_met(self) -> Bool { @goals.all(goal => goal.is_met()) }
 
 pub fn Group.spare_byte_count(self) -> Int { @runs.sum(run => run.span.end - run.span.start) }
 
+pub fn Group.cell_count(self, run_limit: Int) -> Int {
+  @runs.sum(run => min(run.span.end - run.span.start, run_limit))
+}
+
 pub fn Group.has_no_run_over(self, run_limit: Int) -> Bool {
   @runs.all(run => run.span.end - run.span.start <= run_limit)
 }
@@ -279,15 +284,24 @@ spec fn is_spare_byte(cell: Cell, rom: [u8], permitted: [u8]) -> Bool {
 }
 
 // Returns up to `run_limit` cells from the start of each run, in the order to search them.
-pub fn Group.cells(self, job: Job, run_limit: Int, variation: Int) -> List<Cell> {
+pub fn Group.cells(
+  self,
+  job: Job,
+  run_limit: Int,
+  variation: Int,
+  edit budget: Budget,
+) -> List<Cell> {
   proved require @is_whole(job.permitted)
-  claim every cell in result { is_spare_byte(cell, job.rom, job.permitted) }
-  claim if @has_no_run_over(run_limit) {
+  claim if succeeds {
+    every cell in result { is_spare_byte(cell, job.rom, job.permitted) }
+  }
+
+  claim if succeeds and @has_no_run_over(run_limit) {
     are_all_spare_bytes(result, @goals, job.rom, job.permitted)
   }
 
   var cells = List<Cell>(), is_placed = List.filled(@runs.size, false)
-  for index in @run_order(run_limit, variation) {
+  for index in @run_order(run_limit, variation, edit budget) {
     invariant every at, run in @runs {
       if is_placed[at] {
         has_cells(cells, run.span.start, min(run.span.end, run.span.start + run_limit))
@@ -322,7 +336,7 @@ fn Run.add_cells(self, edit cells: List<Cell>, job: Job, run_limit: Int) {
 // The check with the fewest bits left to place goes next, so that checks are settled one at a time
 // and a wrong choice shows soon. Its largest run goes last, to leave the most room for mending it.
 // Each `variation` other than 0 blurs those sizes differently, to get a search out of a bad order.
-fn Group.run_order(self, run_limit: Int, variation: Int) -> List<Size> {
+fn Group.run_order(self, run_limit: Int, variation: Int, edit budget: Budget) -> List<Size> {
   var rng = random.new(variation)
   sizes = @runs.map(run => {
     blur = if variation == 0 { 1 } else { 1 << rng.below(4) }
@@ -339,6 +353,7 @@ fn Group.run_order(self, run_limit: Int, variation: Int) -> List<Size> {
 
   var order = List<Size>(), is_placed = List.filled(@runs.size, false)
   while left.find_min_by(size => (size == 0, size)) is some(next) and left[next] > 0 {
+    budget.spend(left.size)
     for index in runs_by_goal[next].filter(at => not is_placed[at]).sorted_by(at => sizes[at]) {
       order.push(index)
       is_placed[index] = true

@@ -11,6 +11,13 @@ fn groups_of(job: Job) -> List<Group> {
   split(job.checks.map(check => Goal.new(check, job.rom)), Spares.new(job.permitted))
 }
 
+fn cells_of(group: Group, job: Job, run_limit: Int, variation: Int) -> List<Cell> {
+  var budget = Budget.new(1 << 40, MonotonicTime.distant_future())
+  cells = group.cells(job, run_limit, variation, edit budget)
+  expect cells.size == group.cell_count(run_limit)
+  cells
+}
+
 test "checks are grouped by the spare bytes that they share, and not by their ranges" {
   job = job_for("""
     check a sum8 over 0-9   equals 1
@@ -34,7 +41,7 @@ test "an inner check's cells come before those that can mend the outer one" {
     """)
 
   [group] = groups_of(job) else panic("the checks share bytes")
-  expect group.cells(job, 2, 0).map(cell => cell.address) == [16, 17, 0, 1]
+  expect cells_of(group, job, 2, 0).map(cell => cell.address) == [16, 17, 0, 1]
 }
 
 // "Impossible" rests on this: a search of all of a group's cells has left out nothing that matters.
@@ -59,7 +66,7 @@ test "a group has every spare byte that its checks depend on, and shares none" (
       }
     }
 
-    expect group.cells(job, rom.size, rng.below(3)).sorted_by(cell => cell.address) == expected
+    expect cells_of(group, job, rom.size, rng.below(3)).sorted_by(cell => cell.address) == expected
     expect group.spare_byte_count() == expected.size
   }
 }

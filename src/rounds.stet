@@ -49,11 +49,14 @@ pub fn Rounds.run_next(edit self, job: Job, deadline: MonotonicTime) -> Bool {
   claim @group == old @group
   claim if @finding is :impossible { Budget.spend never failed and was_refuted(job, @group.goals) }
 
-  cells = @group.cells(job, @run_limit, @variation)
-  var budget = Budget.new(@steps + cells.size * @steps_per_cell(), deadline)
-  answer = changes_for(@group.goals, cells, @favorites(cells), edit budget) catch stopped {
+  cell_count = @group.cell_count(@run_limit)
+  var budget = Budget.new(@steps + cell_count * @steps_per_cell(), deadline)
+  answer = {
+    cells = @group.cells(job, @run_limit, @variation, edit budget)
+    changes_for(@group.goals, cells, @favorites(cells), edit budget)
+  } catch stopped {
     if stopped == :out_of_time { return false }
-    @try_harder(cells.size, budget.spent)
+    @try_harder(cell_count, budget.spent)
     return true
   }
 

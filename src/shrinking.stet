@@ -69,7 +69,7 @@ fn is_refuted(group: Group, job: Job, edit budget: Budget) -> Bool {
   claim if succeeds and result { was_refuted(job, group.goals) }
 
   budget.spend(group.spare_byte_count())
-  cells = group.cells(job, run_limit: job.rom.size, variation: 0)
+  cells = group.cells(job, run_limit: job.rom.size, variation: 0, edit budget)
   answer = budget.trial(steps_for(cells), (edit trial) => {
     changes_for(group.goals, cells, no_flips(cells), edit trial) is none
   })

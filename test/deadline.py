@@ -19,7 +19,10 @@ def ends_in_time(name, lines):
     command = [os.environ["PROGRAM"], "rom", "checks", "--time-limit", "500ms"]
     result = subprocess.run(command, capture_output=True, text=True)
     elapsed = time.monotonic() - started
-    assert elapsed < 5, (name, elapsed)
+
+    # The limit is on the search. Computing a CRC at all takes some 50 microseconds, for its tables.
+    crc_count = sum(" crc" in line for line in lines)
+    assert elapsed < 5 + crc_count * 100e-6, (name, elapsed)
 
     # Each job has a solution, and the machine's speed decides whether that's found.
     assert result.returncode in (0, 3), (name, result.returncode, result.stderr)
