@@ -22,12 +22,21 @@ def word_sum(size, order="big", sign=1):
     return formula
 
 
+def word_xor(size):
+    def formula(data):
+        words = (int.from_bytes(data[at : at + size], "big") for at in range(0, len(data), size))
+        return functools.reduce(operator.xor, words)
+
+    return formula
+
+
 FORMULAS = {
     "sum8": lambda data: sum(data) % 0x100,
     "sum16": lambda data: sum(data) % 0x10000,
     "sum16 words": lambda data: (sum(data[0::2]) * 256 + sum(data[1::2])) % 0x10000,
     "sum32": lambda data: sum(data) % 0x100000000,
     "xor8": lambda data: functools.reduce(operator.xor, data),
+    "xor16": word_xor(2),
     CRC16: lambda data: binascii.crc_hqx(data, 0xFFFF),
     CRC32: zlib.crc32,
     "sum24 words": word_sum(3),
@@ -38,7 +47,10 @@ FORMULAS = {
 
 
 def run(name, layout, rom_size, seed):
-    """`layout(rng)` returns the checks as (kind, start, end), and spares as (start, size, mask)."""
+    """`layout(rng)` returns the checks as (kind, start, end), and spares as (start, size, mask).
+
+    Returns how many bytes were changed.
+    """
     rng = random.Random(seed)
     checks, spares = layout(rng)
     rom, permitted = bytearray(rng.randbytes(rom_size)), bytearray(rom_size)
@@ -68,3 +80,4 @@ def run(name, layout, rom_size, seed):
     changes = [(at, a, b) for at, (a, b) in enumerate(zip(rom, out)) if a != b]
     patch = [f"0x{at:0{digits}x}: {a:02x} -> {b:02x}" for at, a, b in changes]
     assert result.stdout.splitlines()[:-1] == patch, (name, seed)
+    return len(changes)
