@@ -37,6 +37,8 @@ FORMULAS = {
     "sum32": lambda data: sum(data) % 0x100000000,
     "xor8": lambda data: functools.reduce(operator.xor, data),
     "xor16": word_xor(2),
+    "xor24": word_xor(3),
+    "xor32": word_xor(4),
     CRC16: lambda data: binascii.crc_hqx(data, 0xFFFF),
     CRC32: zlib.crc32,
     "sum24 words": word_sum(3),
