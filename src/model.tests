@@ -3,6 +3,7 @@
 import random
 import ./checks { ByteOrder, Check, Crc, Expected, Finish, Formula, Span, Sum }
 import ./description { Description, Spare }
+import ./equations { Cell }
 import ./job { Job }
 
 fn number(bytes: [u8], order: ByteOrder) -> Int {
@@ -162,6 +163,17 @@ pub fn job_of(puzzle: Puzzle) -> Job {
   }
 
   Job.new(puzzle.rom, puzzle.rom, Description { checks: puzzle.checks, spares })
+}
+
+pub fn cells_of(puzzle: Puzzle) -> List<Cell> {
+  var cells = List<Cell>()
+  for address, mask in puzzle.permitted {
+    if mask != 0 {
+      cells.push(Cell { address, value: puzzle.rom[address], mask })
+    }
+  }
+
+  cells
 }
 
 // Narrow checks often pass by chance, so they give many solutions. Wide ones seldom have a second.

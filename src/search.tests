@@ -1,18 +1,7 @@
 import random
 import ./checks { Check, Expected, Formula, Span, Sum }
 import ./equations { Goal }
-import ./model { Planted, Puzzle, Shape }
-
-fn cells_of(puzzle: Puzzle) -> List<Cell> {
-  var cells = List<Cell>()
-  for address, mask in puzzle.permitted {
-    if mask != 0 {
-      cells.push(Cell { address, value: puzzle.rom[address], mask })
-    }
-  }
-
-  cells
-}
+import ./model { Planted, Puzzle, Shape, cells_of }
 
 // Returns the mended ROM.
 fn solved(puzzle: Puzzle, steps: Int = 1 << 30, favorite: u8 = 0) -> List<u8>? {
