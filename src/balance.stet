@@ -41,7 +41,7 @@ pub spec fn Outcome.has_grounds(self, job: Job) -> Bool {
 
 // A whole search for just the checks with these names has run to its end, and found nothing.
 spec fn is_conflict(job: Job, names: [Text]) -> Bool {
-  any rounds.changes_for(goals, cells, _, _) returned none {
+  any rounds.changes_for(goals, cells, _, _, _) returned none {
     names == goals.map(goal => goal.check.name) and rounds.is_whole_search(job, goals, cells)
   }
 }

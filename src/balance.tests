@@ -114,6 +114,20 @@ test "a conflict names only the checks that it's between" {
   expect unsolved.unsatisfied.size == 4
 }
 
+// Two words whose XOR is all ones have no carries, so that's their sum too. A search by bytes would
+// have to try every first word to see it.
+test "a conflict between a sum of words and an XOR is found, and narrowed to those two" {
+  :unsolved(unsolved) = outcome_of("""
+    check sum   sum32 over 256-263 equals 0xfffffeff words
+    check xor   xor32 over 256-263 equals 0xffffffff
+    check outer sum8  over 0-511   equals 0
+    spare 256-263 300
+    """)
+    else panic("the sum can only be 0xffffffff")
+
+  expect unsolved.conflicts == [["sum", "xor"]]
+}
+
 // These are too large for trying every setting, but each has a solution by the way that it's made.
 test "a job with a solution is never called impossible" (seed: u32)
     with Clock = FakeClock { step: 1 } {

@@ -48,7 +48,7 @@ fn main() -> u8 {
 // A whole search for some of the loaded job's checks has run to its end, and found nothing.
 spec fn is_shown_impossible() -> Bool {
   any load(_) returned job {
-    any rounds.changes_for(goals, cells, _, _) returned none {
+    any rounds.changes_for(goals, cells, _, _, _) returned none {
       rounds.is_whole_search(job, goals, cells)
     }
   }

@@ -6,6 +6,7 @@ import ./equations { Cell, Goal, System }
 import ./groups { Group }
 import ./job { Job }
 import ./search
+import ./slicing { Grain, grains_for }
 
 pub data Change { cell: Cell, flips: u8 }
 
@@ -17,6 +18,7 @@ pub type Rounds {
   steps: Int = 200_000,
   run_limit: Int = 4,
   variation: Int = 0,
+  grain: Grain = :bytes,
 }
 
 pub fn Rounds.new(take group: Group) -> Rounds { Rounds { group } }
@@ -37,7 +39,7 @@ pub spec fn is_whole_search(job: Job, goals: [Goal], cells: [Cell]) -> Bool {
 
 // A whole search for just these goals has run to its end, and found nothing.
 pub spec fn was_refuted(job: Job, goals: [Goal]) -> Bool {
-  any changes_for(searched, cells, _, _) returned none {
+  any changes_for(searched, cells, _, _, _) returned none {
     searched == goals and is_whole_search(job, goals, cells)
   }
 }
@@ -53,7 +55,7 @@ pub fn Rounds.run_next(edit self, job: Job, deadline: MonotonicTime) -> Bool {
   var budget = Budget.new(@steps + cell_count * @steps_per_cell(), deadline)
   answer = {
     cells = @group.cells(job, @run_limit, @variation, edit budget)
-    changes_for(@group.goals, cells, @favorites(cells), edit budget)
+    changes_for(@group.goals, cells, @favorites(cells), @grain, edit budget)
   } catch stopped {
     if stopped == :out_of_time { return false }
     @try_harder(cell_count, budget.spent)
@@ -66,6 +68,7 @@ pub fn Rounds.run_next(edit self, job: Job, deadline: MonotonicTime) -> Bool {
     @finding = :impossible
   } else {
     @run_limit *= 2
+    @grain = :bytes
   }
 
   true
@@ -83,6 +86,13 @@ fn Rounds.favorites(self, cells: [Cell]) -> List<u8> {
 }
 
 fn Rounds.try_harder(edit self, cell_count: Size, spent: Int) {
+  // The same cells are tried by bits before anything else changes.
+  if @grain == :bytes and grains_for(@group.goals).has(:bits) {
+    @grain = :bits
+    return
+  }
+
+  @grain = :bytes
   @steps += spent / 4
   @variation += 1
 
@@ -97,6 +107,7 @@ pub fn changes_for(
   goals: [Goal],
   cells: [Cell],
   favorites: [u8],
+  grain: Grain,
   edit budget: Budget,
 ) -> List<Change>? fails Stopped {
   // Only the budget knows the time, and running out of it is never taken for an answer.
@@ -104,7 +115,12 @@ pub fn changes_for(
   claim if succeeds { Budget.spend never failed }
   claim if succeeds and result is none { search.solve returned none }
 
-  all_flips = try search.solve(System.new(goals, cells, edit budget), favorites, edit budget)
+  system = System.new(goals, cells, edit budget)
+  all_flips = try match grain {
+    :bytes => search.solve(system, favorites, edit budget)
+    :bits => slicing.solve(system, favorites, edit budget)
+  }
+
   var changes = List<Change>()
   for index, flips in all_flips {
     if flips != 0 { changes.push(Change { cell: cells[index], flips }) }

@@ -5,6 +5,7 @@ import ./equations { Cell, Goal }
 import ./groups { Group, Spares }
 import ./job { Job }
 import ./rounds { Change, are_goals_of, changes_for, is_group_of, was_refuted }
+import ./slicing { grains_for }
 
 // The total is about half a second's work. No one trial may take much of it.
 const total_steps = 150_000_000
@@ -16,10 +17,15 @@ pub fn smaller_patch(goals: [Goal], changes: [Change], deadline: MonotonicTime) 
   var budget = Budget.new(total_steps, deadline)
   reduce(changes, kept => {
     cells = kept.map(change => change.cell)
-    budget.trial(
-      steps_for(cells),
-      (edit trial) => changes_for(goals, cells, no_flips(cells), edit trial),
-    )
+    for grain in grains_for(goals) {
+      answer = budget.trial(steps_for(cells), (edit trial) => {
+        changes_for(goals, cells, no_flips(cells), grain, edit trial)
+      })
+
+      if answer is not none { return answer }
+    }
+
+    none
   })
 }
 
@@ -70,11 +76,15 @@ fn is_refuted(group: Group, job: Job, edit budget: Budget) -> Bool {
 
   budget.spend(group.spare_byte_count())
   cells = group.cells(job, run_limit: job.rom.size, variation: 0, edit budget)
-  answer = budget.trial(steps_for(cells), (edit trial) => {
-    changes_for(group.goals, cells, no_flips(cells), edit trial) is none
-  })
+  for grain in grains_for(group.goals) {
+    answer = budget.trial(steps_for(cells), (edit trial) => {
+      changes_for(group.goals, cells, no_flips(cells), grain, edit trial) is none
+    })
 
-  answer == true
+    if answer is some(has_no_solution) { return has_no_solution }
+  }
+
+  false
 }
 
 fn steps_for(cells: [Cell]) -> Int { trial_steps + cells.size * trial_steps_per_cell }

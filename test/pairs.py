@@ -23,3 +23,6 @@ for seed in range(6):
     checks = [("sum16 words", 0, SIZE), ("xor16", 0, SIZE)]
     changed = run("16-bit words", lambda _rng: (checks, [(SIZE - 256, 256, 0xFF)]), SIZE, seed)
     assert changed <= 6, (seed, changed)
+
+widest = [("sum32 words", 0, 4096), (CRC32, 0, 4096)]
+assert run("32-bit words", lambda _rng: (widest, [(3840, 256, 0xFF)]), 4096, seed=1) <= 8

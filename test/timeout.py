@@ -5,8 +5,6 @@ import random
 import subprocess
 import time
 
-from planting import CRC32, FORMULAS
-
 # Each of 24 sums reads a random half of 48 bytes. A search can't tell early that it has gone wrong.
 rng = random.Random(1)
 solution = rng.randbytes(48)
@@ -37,14 +35,3 @@ assert code == 3 and timed_out.startswith("timed out: a patch may still exist fo
 # A check that really is impossible is named alone, and doesn't hide that the others timed out.
 impossible = "impossible: no setting of the spare bits passes fixed"
 assert verdicts(hard + ["check fixed sum8 over 48 equals 1"]) == (1, [impossible, timed_out])
-
-# README.md warns that two checks are enough. This ROM wasn't solved in 60 s.
-solution = random.Random(1).randbytes(4096)
-with open("rom", "wb") as file:
-    file.write(solution[:-256] + b"\xff" * 256)
-pair = [
-    f"check {name} {kind} over 0-4095 equals {FORMULAS[kind](solution)}"
-    for name, kind in [("sum", "sum32 words"), ("crc", CRC32)]
-]
-code, [timed_out] = verdicts(pair + ["spare 3840-4095"])
-assert code == 3 and timed_out.startswith("timed out: a patch may still exist for sum and crc,")
