@@ -1,0 +1,16 @@
+#!/usr/bin/env python3
+"""Measures the patches of jobs that are often only solved by starting from random values."""
+from planting import run
+
+SIZE = 0x1008  # This holds whole words of every size.
+SPARE_COUNT = 100
+
+
+def scattered(kinds):
+    checks = [(kind, 0, SIZE) for kind in kinds]
+    return lambda rng: (checks, [(at, 1, 0xFF) for at in rng.sample(range(SIZE), SPARE_COUNT)])
+
+
+kinds = ("sum24 words", "sum32 words")
+changed = run(kinds, scattered(kinds), SIZE, seed=5)
+assert changed <= SPARE_COUNT // 4, (kinds, changed)
