@@ -11,6 +11,12 @@ def scattered(kinds):
     return lambda rng: (checks, [(at, 1, 0xFF) for at in rng.sample(range(SIZE), SPARE_COUNT)])
 
 
-kinds = ("sum24 words", "sum32 words")
-changed = run(kinds, scattered(kinds), SIZE, seed=5)
-assert changed <= SPARE_COUNT // 4, (kinds, changed)
+for kinds in [
+    ("sum16 words", "sum24 words"),
+    ("sum16 words", "sum32 words"),
+    ("sum24 words", "sum32 words"),
+    ("sum24 words", "sum32 words", "xor8"),
+]:
+    for seed in range(12):
+        changed = run(kinds, scattered(kinds), SIZE, seed)
+        assert changed <= SPARE_COUNT // 4, (kinds, seed, changed)
