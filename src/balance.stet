@@ -68,8 +68,7 @@ pub fn balance(job: Job, deadline: MonotonicTime) -> Outcome {
 
   var rom = copy job.rom
   for search in searches {
-    :solved(changes) = search.finding else panic("every group was solved")
-    for change in shrinking.smaller_patch(search.group.goals, changes, deadline) {
+    for change in shrinking.smaller_patch(search, deadline) {
       rom[change.cell.address] ^= change.flips
     }
   }

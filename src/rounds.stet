@@ -79,8 +79,10 @@ fn Rounds.steps_per_cell(self) -> Int { 4000 + 100 * @group.goals.size }
 
 // Favoring no flips gives small patches. But a search seldom gets back to its earliest choices, so
 // in case those are a dead end, every other round starts from random ones.
+pub fn Rounds.starts_at_random(self) -> Bool { @variation % 2 == 1 }
+
 fn Rounds.favorites(self, cells: [Cell]) -> List<u8> {
-  if @variation % 2 == 0 { return List.filled(cells.size, u8(0)) }
+  if not @starts_at_random() { return List.filled(cells.size, u8(0)) }
   var rng = random.new(@variation)
   rng.bytes(cells.size)
 }

@@ -4,22 +4,44 @@ import ./budget { Budget, Stopped }
 import ./equations { Cell, Goal }
 import ./groups { Group, Spares }
 import ./job { Job }
-import ./rounds { Change, are_goals_of, changes_for, is_group_of, was_refuted }
+import ./rounds { Change, Rounds, are_goals_of, changes_for, is_group_of, was_refuted }
 import ./slicing { grains_for }
 
-// The total is about half a second's work. No one trial may take much of it.
+// The total for one pass is about half a second's work. No one trial may take much of it.
 const total_steps = 150_000_000
 const trial_steps = 1_000_000
 const trial_steps_per_cell = 1000
 
 // Solves the goals again with fewer and fewer of the cells that were changed.
-pub fn smaller_patch(goals: [Goal], changes: [Change], deadline: MonotonicTime) -> List<Change> {
+pub fn smaller_patch(search: Rounds, deadline: MonotonicTime) -> List<Change> {
+  :solved(changes) = search.finding else panic("only a group that was solved has a patch")
+  fewer = reduce_from(:no_flips, search.group.goals, changes, deadline)
+  if not search.starts_at_random() { return fewer }
+
+  // Starting afresh drops the most cells at once, but it has already failed on this group. So
+  // nearly every cell may still be changed, while the answer itself needs only a little mending.
+  reduce_from(:last_answer, search.group.goals, fewer, deadline)
+}
+
+type Start = no_flips | last_answer
+
+fn reduce_from(
+  start: Start,
+  goals: [Goal],
+  changes: [Change],
+  deadline: MonotonicTime,
+) -> List<Change> {
   var budget = Budget.new(total_steps, deadline)
   reduce(changes, kept => {
     cells = kept.map(change => change.cell)
+    favorites = match start {
+      :no_flips => no_flips(cells)
+      :last_answer => kept.map(change => change.flips)
+    }
+
     for grain in grains_for(goals) {
       answer = budget.trial(steps_for(cells), (edit trial) => {
-        changes_for(goals, cells, no_flips(cells), grain, edit trial)
+        changes_for(goals, cells, favorites, grain, edit trial)
       })
 
       if answer is not none { return answer }
