@@ -14,17 +14,20 @@ pub type Job {
 // `original` is the ROM from before the restorer's patch. If that isn't known, pass `rom` again.
 pub fn Job.new(rom: [u8], original: [u8], description: Description) -> Job {
   require original.size == rom.size
-  claim result.rom == rom and result.checks == description.checks
-  claim every address in 0..rom.size {
-    is_own_patch = is_kept(description.kept, address) or rom[address] != original[address]
-    result.permitted[address]
-      == if is_own_patch { 0 } else { spare_bits(description.spares, address) }
-  }
+  claim result.rom == rom and result.obeys(description, original)
 
   var permitted = spare_masks(description.spares, rom.size)
   forbid_spans(edit permitted, description.kept)
   forbid_differences(edit permitted, rom, original)
   Job { rom, checks: description.checks, permitted }
+}
+
+// The job has all the checks, and may change just the spare bits outside the restorer's own patch.
+pub spec fn Job.obeys(self, description: Description, original: [u8]) -> Bool {
+  @checks == description.checks and original.size == @rom.size and every address in 0..@rom.size {
+    is_own_patch = is_kept(description.kept, address) or @rom[address] != original[address]
+    @permitted[address] == if is_own_patch { 0 } else { spare_bits(description.spares, address) }
+  }
 }
 
 // Recomputes every check from the candidate's bytes, with nothing kept from the search.

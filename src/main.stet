@@ -3,7 +3,7 @@ import cli
 import io
 import system
 import ./balance { Outcome }
-import ./description
+import ./description { Description }
 import ./job { Job }
 import ./report
 import ./rounds
@@ -36,6 +36,9 @@ fn bad_input(message: Str) -> Failure { Failure { exit: :bad_input, message } }
 
 fn main() -> u8 {
   claim if result == 1 { is_shown_impossible() }
+
+  // Apart from `--help`, only a ROM that passes ends with 0.
+  claim if result == 0 { run never called or run returned :passes }
 
   options = cli.read<Options>("rombalance") catch e { return cli.report(e) }
   exit = run(options) catch failure {
@@ -71,7 +74,12 @@ fn run(options: Options) -> Exit fails Failure {
     }
   }
 
+  claim before load(given) { identical(given, options) }
   claim before io.save(path, _) { is_no_input(path, options) }
+
+  // The ROM goes to `--out` and nowhere else, and a run can't pass without having saved it there.
+  claim before io.save(path, _) { options.out is some(out) and identical(path, out.path()) }
+  claim if succeeds and result == :passes and options.out is not none { io.save returned _ }
 
   deadline = Clock.monotonic() + options.time_limit
   job = load(options) catch io.Error(e) { fail bad_input("{e}") }
@@ -97,6 +105,16 @@ fn load(options: Options) -> Job {
   claim if succeeds and options.out is some(out) { is_no_input(out.path(), options) }
   claim if succeeds {
     any io.read(path) returned rom { identical(path, options.rom.path()) and result.rom == rom }
+  }
+
+  // All that was read from the description and the original reaches the job.
+  claim if succeeds {
+    any io.read_text(path) returned text {
+      identical(path, options.checks.path())
+        and any description.parse(parsed, _) returned described {
+          parsed == text and is_loaded_from(result, described, options.original)
+        }
+    }
   }
 
   // Whatever the description says, a byte that differs from the original can't change.
@@ -130,6 +148,16 @@ fn load(options: Options) -> Job {
   }
 
   Job.new(rom, original, described)
+}
+
+spec fn is_loaded_from(job: Job, described: Description, original_file: cli.File?) -> Bool {
+  if original_file is some(file) {
+    any io.read(path) returned original {
+      identical(path, file.path()) and job.obeys(described, original)
+    }
+  } else {
+    job.obeys(described, job.rom)
+  }
 }
 
 spec fn is_no_input(path: Path, options: Options) -> Bool {

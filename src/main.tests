@@ -72,6 +72,14 @@ test "a patch in spare space is kept" with scenarios {
   })
 }
 
+test "a keep line and the original both count, when they're given together" with scenarios {
+  with_checks(needs_one_more + "\nspare 5\nkeep 7", () => {
+    write_file("unpatched", "ABCD00?0")
+    expect run_command("rom checks --original unpatched -o out").exit_code == 0
+    expect read_file("out") == "ABCD0100"
+  })
+}
+
 test "a comment ends with its line, even if that's at a bare carriage return" with scenarios {
   with_checks(needs_one_more + " # padding\rkeep 7", () => {
     expect run_command("rom checks -o out").exit_code == 0
