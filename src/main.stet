@@ -37,8 +37,8 @@ fn bad_input(message: Str) -> Failure { Failure { exit: :bad_input, message } }
 fn main() -> u8 {
   claim if result == 1 { is_shown_impossible() }
 
-  // Apart from `--help`, only a ROM that passes ends with 0.
-  claim if result == 0 { run never called or run returned :passes }
+  // Only a ROM that passes ends with 0, apart from `--help`, which `cli.read` fails for.
+  claim if result == 0 { cli.read failed or run returned :passes }
 
   options = cli.read<Options>("rombalance") catch e { return cli.report(e) }
   exit = run(options) catch failure {
