@@ -3,8 +3,10 @@
 ## Open questions
 - **May a stored checksum be rewritten without being listed as spare?** The spec says that only permitted bits change, so no: its bytes need a `spare` line like any others.
 - **How is the restorer's own patch known?** The spec gives only the patched bytes. A patch often lands in spare space, so `keep` lines name it, and `--original` finds it by comparing with the unpatched ROM. Either one wins over `spare`.
-- **How small is "a small patch"?** It's counted in bytes, and shrunk by a bounded search. It isn't promised to be the smallest, and on a hard job it can take nearly every spare byte.
+- **How small is "a small patch"?** It's counted in bytes, and shrunk by a bounded search. It isn't promised to be the smallest, and with several sums of words it can take nearly every spare byte.
 - **Must every job that has a solution be solved "within seconds"?** The spec bounds the search and allows a timeout, so no. Two sums of words on the same bytes can be enough to time out.
+- **Should `--original` keep bytes that an earlier run changed?** It keeps every byte that differs, since it can't tell them from my own patch. So a ROM that was balanced and then patched again has its stored checksums kept, and may be called impossible. The other way is to exempt stored values.
+- **Should `--out` be refused if it's standard output?** It isn't, so `-o /dev/stdout` gives the ROM and then the report, in one stream.
 
 ## Rules that must always hold
 1. No bit changes unless I marked it as spare.
