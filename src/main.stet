@@ -76,6 +76,7 @@ fn run(options: Options) -> Exit fails Failure {
 
   claim before load(given) { identical(given, options) }
   claim before io.save(path, _) { is_no_input(path, options) }
+  claim before io.save(path, _) { is_apart_from_report(path) }
 
   // The ROM goes to `--out` and nowhere else, and a run can't pass without having saved it there.
   claim before io.save(path, _) { options.out is some(out) and identical(path, out.path()) }
@@ -169,6 +170,12 @@ spec fn is_no_input(path: Path, options: Options) -> Bool {
 spec fn is_apart(path: Path, input: cli.File) -> Bool {
   io.is_same_file(path, input.path()) returned false
 }
+
+spec fn is_apart_from_report(path: Path) -> Bool {
+  io.is_same_file(path, standard_output()) returned false
+}
+
+fn standard_output() -> Path { "/dev/stdout" }
 
 // The ROM is saved first, so that nothing is reported as balanced if it couldn't be written.
 fn deliver(job: Job, outcome: Outcome, out: Path?) {
