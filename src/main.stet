@@ -104,6 +104,7 @@ fn exit_for(outcome: Outcome) -> Exit {
 
 fn load(options: Options) -> Job {
   claim if succeeds and options.out is some(out) { is_no_input(out.path(), options) }
+  claim if succeeds and options.out is some(out) { is_apart_from_report(out.path()) }
   claim if succeeds {
     any io.read(path) returned rom { identical(path, options.rom.path()) and result.rom == rom }
   }
@@ -130,6 +131,7 @@ fn load(options: Options) -> Job {
   }
 
   if options.out is some(out) {
+    if is_standard_output(out.path()) { fail bad_input("--out is standard output") }
     for input in [options.rom, options.checks, options.original else options.rom] {
       if io.is_same_file(out.path(), input.path()) { fail bad_input("--out is one of the inputs") }
     }
@@ -176,6 +178,12 @@ spec fn is_apart_from_report(path: Path) -> Bool {
 }
 
 fn standard_output() -> Path { "/dev/stdout" }
+
+// /dev/tty is another name for the user's terminal, though the system counts it as its own file.
+fn is_standard_output(path: Path) -> Bool {
+  io.is_same_file(path, standard_output())
+    or (Terminal.is_terminal(:output) and io.is_same_file(path, "/dev/tty"))
+}
 
 // The ROM is saved first, so that nothing is reported as balanced if it couldn't be written.
 fn deliver(job: Job, outcome: Outcome, out: Path?) {

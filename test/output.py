@@ -103,7 +103,10 @@ for open_output, (rom, checks, code, balanced, report) in itertools.product(OUTP
     for out in ["/dev/stdout", "/dev/fd/1", "/proc/self/fd/1", f"/dev/fd/{writer}", "link", *names]:
         result = run(out, reader, writer)
         assert result == (2, b"", REFUSAL), (open_output.__name__, out, result)
-    assert all(os.path.getsize(name) == 0 for name in names), open_output.__name__
+
+    # A save would have put a new file in its place, which the reader wouldn't see.
+    for name in filter(os.path.isfile, names):
+        assert os.path.samestat(os.stat(name), os.fstat(reader)), (open_output.__name__, name)
 
     for out, stderr in [("other", b""), ("/dev/null", b""), ("/dev/stderr", balanced)]:
         result = run(out, reader, writer)
