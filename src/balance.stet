@@ -1,4 +1,5 @@
 // Finds a ROM that passes every check, or says which checks stand in the way.
+import ./checks { Span }
 import ./checksums
 import ./equations { Goal }
 import ./groups { Spares }
@@ -16,6 +17,18 @@ pub data Unsolved {
 
   // These name the unsatisfied checks whose search was still going when time ran out.
   timed_out: List<Text> = [],
+
+  // These are the spare bytes that the original kept from the checks that are blamed.
+  held_back: List<Span> = [],
+}
+
+// Returns the names of the checks that are in a conflict, or that timed out.
+fn Unsolved.blamed(self) -> List<Text> {
+  claim every name: Text {
+    result.has(name) == (@timed_out.has(name) or any names in @conflicts { names.has(name) })
+  }
+
+  @conflicts.flat_map(names => names) + @timed_out
 }
 
 pub type Outcome = already_passes | balanced(List<u8>) | unsolved(Unsolved)
@@ -24,7 +37,10 @@ pub spec fn Outcome.is_sound(self, job: Job) -> Bool {
   match self {
     :already_passes => job.accepts(job.rom)
     :balanced(rom) => job.accepts(rom)
-    :unsolved(unsolved) => all_fail(job, unsolved.unsatisfied)
+    :unsolved(unsolved) => {
+      all_fail(job, unsolved.unsatisfied)
+        and job.lists_held_back(unsolved.held_back, unsolved.blamed())
+    }
   }
 }
 
@@ -102,6 +118,7 @@ fn explain(searches: [Rounds], job: Job, spares: Spares, deadline: MonotonicTime
   proved require spares.permitted == job.permitted
   proved require every search in searches { is_group_of(job, search.group) }
   claim all_fail(job, result.unsatisfied)
+  claim job.lists_held_back(result.held_back, result.blamed())
   claim every names in result.conflicts {
     is_conflict(job, names) or any search in searches {
       search.finding is :impossible and names == search.group.goals.map(goal => goal.check.name)
@@ -125,5 +142,6 @@ fn explain(searches: [Rounds], job: Job, spares: Spares, deadline: MonotonicTime
     unsolved.unsatisfied.append(failing)
   }
 
+  unsolved.held_back = job.held_back_from(unsolved.blamed())
   unsolved
 }

@@ -59,9 +59,7 @@ pub fn Check.stored_span(self) -> Span? {
 // Returns every span that has a say in whether the check passes.
 pub fn Check.footprint(self) -> List<Span> {
   claim every address: Size {
-    if checksums.reads(self, address) {
-      any span in result { span.start <= address < span.end }
-    }
+    checksums.reads(self, address) == any span in result { span.start <= address < span.end }
   }
 
   var spans = copy @spans

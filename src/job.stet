@@ -8,8 +8,12 @@ pub type Job {
   pub readonly rom: List<u8>,
   pub readonly checks: List<Check>,
   pub readonly permitted: List<u8>,  // the bits that may change in each byte of the ROM
+
+  // The addresses of the bytes that could change, if they didn't differ from the original.
+  pub readonly held_back: List<Size>,
 }
   claim @permitted.size == @rom.size
+  claim is_rising(@held_back) and every address in @held_back { address < @rom.size }
 
 // `original` is the ROM from before the restorer's patch. If that isn't known, pass `rom` again.
 pub fn Job.new(rom: [u8], original: [u8], description: Description) -> Job {
@@ -18,15 +22,18 @@ pub fn Job.new(rom: [u8], original: [u8], description: Description) -> Job {
 
   var permitted = spare_masks(description.spares, rom.size)
   forbid_spans(edit permitted, description.kept)
-  forbid_differences(edit permitted, rom, original)
-  Job { rom, checks: description.checks, permitted }
+  held_back = forbid_differences(edit permitted, rom, original)
+  Job { rom, checks: description.checks, permitted, held_back }
 }
 
 // The job has all the checks, and may change just the spare bits outside the restorer's own patch.
 pub spec fn Job.obeys(self, description: Description, original: [u8]) -> Bool {
   @checks == description.checks and original.size == @rom.size and every address in 0..@rom.size {
-    is_own_patch = is_kept(description.kept, address) or @rom[address] != original[address]
-    @permitted[address] == if is_own_patch { 0 } else { spare_bits(description.spares, address) }
+    spare = spare_bits(description.spares, address)
+    has_keep_line = covers(description.kept, address)
+    differs = @rom[address] != original[address]
+    @permitted[address] == (if has_keep_line or differs { 0 } else { spare })
+      and @held_back.has(address) == (spare != 0 and not has_keep_line and differs)
   }
 }
 
@@ -57,8 +64,84 @@ spec fn Job.differs_as_permitted(self, candidate: [u8]) -> Bool {
   }
 }
 
-spec fn is_kept(kept: [Span], address: Int) -> Bool {
-  any span in kept { span.start <= address < span.end }
+// Returns the bytes that are held back, and have a say in a check with one of these names.
+pub fn Job.held_back_from(self, names: [Text]) -> List<Span> {
+  claim @lists_held_back(result, names)
+
+  is_read = read_flags(@checks, names, @rom.size)
+  join_neighbors(@held_back.filter(address => is_read[address]))
+}
+
+pub spec fn Job.lists_held_back(self, spans: [Span], names: [Text]) -> Bool {
+  rise_with_gaps(spans) and every address: Size {
+    covers(spans, address) == (@held_back.has(address) and any_reads(@checks, names, address))
+  }
+}
+
+spec fn any_reads(checks: [Check], names: [Text], address: Int) -> Bool {
+  any check in checks { names.has(check.name) and checksums.reads(check, address) }
+}
+
+fn read_flags(checks: [Check], names: [Text], rom_size: Size) -> List<Bool> {
+  claim result.size == rom_size
+  claim every address in 0..rom_size { result[address] == any_reads(checks, names, address) }
+
+  named = Set.of(names)
+  var flags = List.filled(rom_size, false)
+  for done, check in checks {
+    invariant every address in 0..rom_size {
+      flags[address] == any_reads(checks[..done], names, address)
+    }
+
+    if named.has(check.name) { mark_spans(edit flags, check.footprint()) }
+  }
+
+  flags
+}
+
+fn mark_spans(edit flags: [Bool], spans: [Span]) {
+  claim every address in 0..flags.size {
+    flags[address] == ((old flags)[address] or covers(spans, address))
+  }
+
+  for done, span in spans {
+    invariant every address in 0..flags.size {
+      flags[address] == ((old flags)[address] or covers(spans[..done], address))
+    }
+
+    flags[span.start..span.end].fill(true)
+  }
+}
+
+fn join_neighbors(addresses: [Size]) -> List<Span> {
+  proved require is_rising(addresses)
+  claim rise_with_gaps(result)
+  claim every address: Size { covers(result, address) == addresses.has(address) }
+
+  var spans = List<Span>()
+  for address in addresses {
+    if spans.last()?.end == address {
+      spans[spans.size - 1].end += 1
+    } else {
+      spans.push(Span { start: address, end: address + 1 })
+    }
+  }
+
+  spans
+}
+
+spec fn is_rising(addresses: [Size]) -> Bool {
+  every j in 0..addresses.size {
+    every i in 0..j { addresses[i] < addresses[j] }
+  }
+}
+
+spec fn rise_with_gaps(spans: [Span]) -> Bool {
+  every at in 1..spans.size { spans[at - 1].end < spans[at].start }
+}
+
+spec fn covers(spans: [Span], address: Int) -> Bool {
+  any span in spans { span.start <= address < span.end }
 }
 
 // The union of the masks of all the spare spans that hold this address.
@@ -82,20 +165,32 @@ fn spare_masks(spares: [Spare], rom_size: Size) -> List<u8> {
 
 fn forbid_spans(edit permitted: [u8], kept: [Span]) {
   claim every address in 0..permitted.size {
-    permitted[address] == if is_kept(kept, address) { 0 } else { (old permitted)[address] }
+    permitted[address] == if covers(kept, address) { 0 } else { (old permitted)[address] }
   }
 
   for span in kept { permitted[span.start..span.end].fill(0) }
 }
 
-fn forbid_differences(edit permitted: [u8], rom: [u8], original: [u8]) {
+// Returns the addresses that had bits to lose.
+fn forbid_differences(edit permitted: [u8], rom: [u8], original: [u8]) -> List<Size> {
   require rom.size == permitted.size, original.size == permitted.size
   claim every address in 0..permitted.size {
     permitted[address]
       == if rom[address] != original[address] { 0 } else { (old permitted)[address] }
   }
 
-  for address in 0..permitted.size {
-    if rom[address] != original[address] { permitted[address] = 0 }
+  claim is_rising(result) and every address in result { address < rom.size }
+  claim every address in 0..permitted.size {
+    result.has(address) == (rom[address] != original[address] and (old permitted)[address] != 0)
   }
+
+  var held_back = List<Size>()
+  for address in 0..permitted.size {
+    if rom[address] != original[address] and permitted[address] != 0 {
+      permitted[address] = 0
+      held_back.push(address)
+    }
+  }
+
+  held_back
 }

@@ -1,5 +1,6 @@
 // The text that the command prints for each outcome.
 import ./balance { Outcome, Unsolved }
+import ./checks { Span }
 import ./equations { Goal }
 import ./job { Job }
 
@@ -10,7 +11,7 @@ pub fn text(job: Job, outcome: Outcome) -> Text {
   match outcome {
     :already_passes => "unchanged: every check already passes\n"
     :balanced(rom) => patch_text(job.rom, rom)
-    :unsolved(unsolved) => unsolved_text(unsolved)
+    :unsolved(unsolved) => unsolved_text(unsolved) + kept_line(unsolved.held_back, job.rom.size)
   }
 }
 
@@ -18,7 +19,9 @@ pub spec fn tells(printed: [u8], job: Job, outcome: Outcome) -> Bool {
   match outcome {
     :already_passes => printed == "unchanged: every check already passes\n"
     :balanced(rom) => is_patch(printed, job.rom, rom)
-    :unsolved(unsolved) => explains(printed, unsolved)
+    :unsolved(unsolved) => {
+      printed == explanation(unsolved) + kept_line(unsolved.held_back, job.rom.size).bytes
+    }
   }
 }
 
@@ -46,7 +49,7 @@ fn patch_text(before: [u8], after: [u8]) -> Text {
   proved require before.size == after.size
   claim is_patch(result, before, after)
 
-  digits = (before.size - 1).hex(4).size
+  digits = address_digits(before.size)
   var lines = "", count = 0
   for address, byte in after {
     invariant lines == patch_lines(before, after, address)
@@ -59,16 +62,17 @@ fn patch_text(before: [u8], after: [u8]) -> Text {
   "{lines}balanced: every check passes with {count.with_noun("byte", "bytes")} changed\n"
 }
 
+fn address_digits(rom_size: Size) -> Size { (rom_size - 1).hex(4).size }
+
 // Only a conflict gets an "impossible" line, and checks that timed out get their own.
-spec fn explains(printed: [u8], unsolved: Unsolved) -> Bool {
-  printed
-    == unsolved.unsatisfied.flat_map(goal => unsatisfied_line(goal).bytes)
-      + unsolved.conflicts.flat_map(names => impossible_line(names).bytes)
-      + if unsolved.timed_out.is_empty() { [] } else { timed_out_line(unsolved.timed_out).bytes }
+spec fn explanation(unsolved: Unsolved) -> [u8] {
+  unsolved.unsatisfied.flat_map(goal => unsatisfied_line(goal).bytes)
+    + unsolved.conflicts.flat_map(names => impossible_line(names).bytes)
+    + if unsolved.timed_out.is_empty() { [] } else { timed_out_line(unsolved.timed_out).bytes }
 }
 
 fn unsolved_text(unsolved: Unsolved) -> Text {
-  claim explains(result, unsolved)
+  claim result == explanation(unsolved)
 
   var lines = ""
   for goal in unsolved.unsatisfied { lines.add(unsatisfied_line(goal)) }
@@ -91,6 +95,18 @@ fn impossible_line(names: [Text]) -> Text {
 fn timed_out_line(names: [Text]) -> Text {
   "timed out: a patch may still exist for {listed(names)}"
     + ", so try more spare bytes or a longer --time-limit\n"
+}
+
+fn kept_line(spans: [Span], rom_size: Size) -> Text {
+  if spans.is_empty() { return "" }
+  digits = address_digits(rom_size)
+  ranges = spans.map(span => range_text(span, digits))
+  "kept: these spare bytes differ from --original: {ranges.join(" ")}\n"
+}
+
+fn range_text(span: Span, digits: Size) -> Text {
+  first = "0x{span.start.hex(digits)}"
+  if span.end - span.start == 1 { first } else { "{first}-0x{(span.end - 1).hex(digits)}" }
 }
 
 fn listed(names: [Text]) -> Text {
