@@ -1,7 +1,8 @@
 // These tests run the real main on a simulated machine.
 import random
 import server/scenarios {
-  CommandResult, check_all_or_nothing, check_concurrent, read_file, run_command, write_file,
+  CommandResult, check_all_or_nothing, check_concurrent, read_file, read_file_bytes, run_command,
+  write_file,
 }
 
 // The bytes of "ABCD0000" add up to 0x1ca.
@@ -29,7 +30,7 @@ test "prints the patch, and writes the ROM only if it's asked to" with scenarios
   })
 }
 
-test "the example in README.md" with scenarios {
+test "the examples in README.md" with scenarios {
   checks = """
     check program sum16 over 0x00-0x2f at 0x30
     check parity  xor8  over 0x00-0x3f equals 0
@@ -48,10 +49,27 @@ test "the example in README.md" with scenarios {
 
     """
 
+  second_patch = """
+    0x0031: cd -> cf
+    0x0039: 38 -> 60
+    0x003a: fe -> 5b
+    0x003b: 39 -> c4
+    balanced: every check passes with 4 bytes changed
+
+    """
+
   with_checks(checks, () => {
     write_file("rom", "COMET ALLEY: 5 BALLS PER GAME".pad_end(64))
     expect run_command("rom checks -o out") == CommandResult { stdout }
     expect run_command("out checks").stdout == "unchanged: every check already passes\n"
+
+    balanced = read_file_bytes("out") else panic("the ROM wasn't saved")
+    second = balanced.replace("5 BALLS", "7 BALLS")
+    keeping = checks + "\nkeep 0x3e-0x3f"
+    expect run_with_original(second, balanced, keeping) == CommandResult { stdout: second_patch }
+
+    refused = run_with_original(second, "COMET ALLEY: 3 BALLS PER GAME".pad_end(64), keeping)
+    expect refused.exit_code == 1 and refused.stdout.ends_with("{kept} 0x0030-0x0031\n")
   })
 }
 
