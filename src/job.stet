@@ -104,13 +104,7 @@ fn mark_spans(edit flags: [Bool], spans: [Span]) {
     flags[address] == ((old flags)[address] or covers(spans, address))
   }
 
-  for done, span in spans {
-    invariant every address in 0..flags.size {
-      flags[address] == ((old flags)[address] or covers(spans[..done], address))
-    }
-
-    flags[span.start..span.end].fill(true)
-  }
+  for span in spans { flags[span.start..span.end].fill(true) }
 }
 
 fn join_neighbors(addresses: [Size]) -> List<Span> {
