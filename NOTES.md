@@ -12,15 +12,20 @@ None.
 6. My input files are never changed, and the output is never left half written.
 7. What `--out` receives is exactly the ROM that passed every check, with no report mixed in.
 8. The `kept` line ends a report with no patch, unless it would list nothing. It lists exactly the bytes that have a spare bit, are in no `keep` line, differ from the original, and are read by a check that an `impossible` or `timed out` line names, or hold part of its stored value.
+9. A set's `--out` folder appears whole or not at all, even after a crash or a full disk. Its chips, put at their addresses, pass every check together.
+10. A byte is the same byte by its CPU address and by its chip's name and offset. Rules 1 and 2 hold whichever form a line uses.
+11. Replacing just the chips that `burn` names turns the original set into the one that passed.
 
 ## Other rules
 - If the ROM already passes, `--out` gets an exact copy. If no patch is found, a file that's already there is left as it was.
-- An `--out` that is standard output is refused before the inputs are looked at. That includes `-o /dev/null >/dev/null`, and `-o /dev/tty` whenever standard output is a terminal.
+- For one ROM, an `--out` that is standard output is refused before the inputs are read. That includes `-o /dev/null >/dev/null`, and `-o /dev/tty` whenever standard output is a terminal.
+- A set's `--out` already exists if anything has its name, even an empty folder, a broken link, an input or standard output. If the name is taken during the search, what's there is left alone, and the exit code is 4.
+- When two chips share an address or a name, the mistake is on the later `chip` line.
 - The masks of overlapping `spare` lines add up. A byte that a check's ranges list twice is read twice.
 - A description with no checks is refused, since any ROM would pass it. So are a repeated name, a range that ends in part of a word, and an original of another size.
 - A failing check isn't listed as unsatisfied if it can be mended apart from those that are. No partial patch is printed.
 - If some checks are impossible and others time out, the report names each kind separately, and the exit code is 1.
-- The `kept` line writes addresses as a patch does, in rising order, each once. Every run of two or more neighbors is joined as `FIRST-LAST`.
+- The `kept` line writes addresses as a patch does, in a patch's order, each once. Every run of two or more neighbors in one file is joined as `FIRST-LAST`.
 - A small patch needn't be the smallest. It's counted in bytes.
 - A job that has a solution may time out, as two sums of words can. Very large jobs aren't refused.
 - The same inputs give the same patch, unless the time limit cuts its shrinking short. It's then still right, but may be larger. In the same way, a conflict may name more checks than it needs to.
