@@ -3,9 +3,12 @@ part proofs/checks
 
 import crc
 import ./checksums { Combining, Words, in_place, mirrored }
+import ./ranges { Range, spans_of }
 
 // The addresses from `start` up to, but not including, `end`.
 pub data Span { start: Size, end: Size } where start < end
+
+pub fn Span.size(self) -> Size { @end - @start }
 
 pub fn Span.has(self, address: Int) -> Bool { @start <= address < @end }
 
@@ -27,18 +30,18 @@ pub data Crc { poly: u32, is_reflected: Bool = false, xor_out: u32 = 0 }
 
 pub type Formula = sum(Sum) | xor | crc(Crc)
 
-// A checksum is compared with a constant, or with the value that the ROM stores at an address.
-pub type Expected = constant(u32) | stored(Size)
+// A checksum is compared with a constant, or with the value that the ROM stores in as many bytes.
+pub type Expected = constant(u32) | stored(Range)
 
 pub data Check {
   name: Text,
   formula: Formula,
   size: WordSize,
-  spans: List<Span>,  // These are read in order, and may overlap. Each holds whole words.
+  ranges: List<Range>,  // These are read in order, and may overlap. Each holds whole words.
   expected: Expected,
   order: ByteOrder = :big,  // of the words that are read, and of the stored value
   init: u32 = 0,
-}
+} where if expected is :stored(range) { range.size() == size }
 
 pub fn Check.width(self) -> Int { 8 * @size }
 
@@ -51,9 +54,9 @@ pub fn Check.word_size(self) -> WordSize {
   }
 }
 
-pub fn Check.stored_span(self) -> Span? {
-  :stored(start) = @expected else return none
-  Span { start, end: start + @size }
+pub fn Check.stored_spans(self) -> List<Span> {
+  :stored(range) = @expected else return []
+  spans_of([range])
 }
 
 // Returns every span that has a say in whether the check passes.
@@ -62,9 +65,7 @@ pub fn Check.footprint(self) -> List<Span> {
     checksums.reads(self, address) == any span in result { span.start <= address < span.end }
   }
 
-  var spans = copy @spans
-  if @stored_span() is some(stored) { spans.push(stored) }
-  spans
+  spans_of(@ranges) + @stored_spans()
 }
 
 pub fn Check.passes(self, rom: [u8]) -> Bool {
@@ -78,14 +79,11 @@ pub fn Check.expected_value(self, rom: [u8]) -> u32 {
 
   match @expected {
     :constant(value) => value
-    :stored(start) => {
+    :stored(range) => range.with_bytes(rom, bytes => {
       var value = u32(0)
-      for offset, byte in rom[start..start + @size] {
-        value |= u32(byte) << @order.shift(offset, @size)
-      }
-
+      for offset, byte in bytes { value |= u32(byte) << @order.shift(offset, @size) }
       value
-    }
+    })
   }
 }
 
@@ -99,13 +97,13 @@ pub fn Check.computed_value(self, rom: [u8]) -> u32 {
       reflected = @reflected_register(parameters, rom)
       output = if parameters.is_reflected { reflected } else { reflect(reflected, @width()) }
       proof reflect_mirrors(reflected, @size)
-      proof mirrors_back(checksums.total_after(self, rom, @spans.size), parameters.xor_out, @size)
+      proof mirrors_back(checksums.total_after(self, rom, @ranges.size), parameters.xor_out, @size)
       output ^ parameters.xor_out
     }
   }
 
   proof mask_is_modulus(value, @size)
-  proof finishes(checksums.total_after(self, rom, @spans.size), @size)
+  proof finishes(checksums.total_after(self, rom, @ranges.size), @size)
   value & low_bits(@width())
 }
 
@@ -141,11 +139,11 @@ fn Finish.applied_to(self, total: u32) -> u32 {
 
 fn Check.sum_total(self, sum: Sum, rom: [u8]) -> u32 {
   proved require @formula == :sum(sum)
-  claim result == checksums.total_after(self, rom, @spans.size)
+  claim result == checksums.total_after(self, rom, @ranges.size)
 
   var total = @init
-  for span in @spans {
-    total = add_words(total, rom[span.start..span.end], sum.word_size, @order)
+  for range in @ranges {
+    total = range.with_bytes(rom, bytes => add_words(total, bytes, sum.word_size, @order))
   }
 
   total
@@ -153,11 +151,11 @@ fn Check.sum_total(self, sum: Sum, rom: [u8]) -> u32 {
 
 fn Check.xor_value(self, rom: [u8]) -> u32 {
   proved require @formula == :xor
-  claim result == checksums.total_after(self, rom, @spans.size)
+  claim result == checksums.total_after(self, rom, @ranges.size)
 
   var total = @init
-  for span in @spans {
-    total = xor_words(total, rom[span.start..span.end], @size, @order)
+  for range in @ranges {
+    total = range.with_bytes(rom, bytes => xor_words(total, bytes, @size, @order))
   }
 
   total
@@ -199,19 +197,19 @@ fn xor_words(start: u32, bytes: [u8], size: WordSize, order: ByteOrder) -> u32 {
 // kind uses it too, on bytes that are reversed.
 fn Check.reflected_register(self, parameters: Crc, rom: [u8]) -> u32 {
   proved require @formula == :crc(parameters)
-  claim result == mirrored(checksums.total_after(self, rom, @spans.size), @size)
+  claim result == mirrored(checksums.total_after(self, rom, @ranges.size), @size)
 
   tables = crc.Crc.of(reflect(parameters.poly, @width()))
   var register = reflect(@init, @width())
-  for done, span in @spans {
+  for done, range in @ranges {
     invariant register == mirrored(checksums.total_after(self, rom, done), @size)
 
-    bytes = rom[span.start..span.end]
+    spec bytes = checksums.bytes_of(range, rom)
     spec earlier = checksums.total_after(self, rom, done)
     proof registers_mirror(parameters, @size, earlier, bytes, bytes.size)
     prove checksums.total_after(self, rom, done + 1)
       == checksums.register_after(parameters, @size, earlier, bytes, bytes.size)
-    register = update(tables, register, bytes, parameters.is_reflected)
+    register = range.with_bytes(rom, fed => update(tables, register, fed, parameters.is_reflected))
   }
 
   register

@@ -2,8 +2,8 @@ import random
 import ./model
 
 fn value_of(bytes: [u8], formula: Formula, size: WordSize, init: u32 = 0) -> u32 {
-  spans: List<Span> = [Span { start: 0, end: bytes.size }]
-  Check { name: "test", formula, size, spans, expected: :constant(0), init }.computed_value(bytes)
+  ranges: List<Range> = [model.straight(0, bytes.size)]
+  Check { name: "test", formula, size, ranges, expected: :constant(0), init }.computed_value(bytes)
 }
 
 test "sums and XORs, worked by hand" {
@@ -37,18 +37,26 @@ test "well-known CRCs have their published values" {
 
 test "a stored value is read in the check's byte order" {
   rom: List<u8> = [0xff, 0x03, 0x01, 0x02, 0x01]
-  spans: List<Span> = [Span { start: 0, end: 2 }]
-  check = Check { name: "test", formula: :sum(Sum {}), size: 2, spans, expected: :stored(2) }
+  ranges: List<Range> = [model.straight(0, 2)]
+  check = Check {
+    name: "test",
+    formula: :sum(Sum {}),
+    size: 2,
+    ranges,
+    expected: :stored(model.straight(2, 4)),
+  }
+
   expect check.passes(rom)
   expect not Check { ..check, order: :little }.passes(rom)
-  expect Check { ..check, order: :little, expected: :stored(3) }.passes(rom)
+  expect Check { ..check, order: :little, expected: :stored(model.straight(3, 5)) }.passes(rom)
 }
 
-test "every kind of check agrees with the plain version" (seed: u32) {
+test "every kind of check agrees with the plain version" (seed: u32, is_woven: Bool) {
   var rng = random.new(seed)
   rom = rng.bytes(4 + rng.below(400))
   for _ in 0..10 {
-    check = model.random_check(edit rng, "test", rom.size, max_size: 4)
+    var check = model.random_check(edit rng, "test", rom.size, max_size: 4)
+    if is_woven { check = model.woven(edit rng, check, rom.size) }
     expect Int(check.computed_value(rom)) == model.checksum(check, rom)
     expect check.passes(rom) == model.passes(check, rom)
   }

@@ -1,12 +1,20 @@
 // What each checksum is, a byte or a bit at a time. None of this is built. The code in `checks` is
 // proved to give the same values, so the two mustn't share any arithmetic.
-import ./checks { ByteOrder, Check, Crc, Span }
+import ./checks { ByteOrder, Check, Crc }
+import ./ranges { Range, Strand }
 
 pub spec fn holds(check: Check, rom: [u8]) -> Bool { computed(check, rom) == expected(check, rom) }
 
 pub spec fn reads(check: Check, address: Int) -> Bool {
-  (check.expected is :stored(start) and start <= address < start + check.size)
-    or any span in check.spans { span.start <= address < span.end }
+  (check.expected is :stored(stored) and is_in(stored, address))
+    or any range in check.ranges { is_in(range, address) }
+}
+
+pub spec fn is_in(range: Range, address: Int) -> Bool {
+  match range {
+    :straight(span) => span.start <= address < span.end
+    :woven(weave) => any strand in weave.strands { strand.span.start <= address < strand.span.end }
+  }
 }
 
 // No other byte has a say in whether a check passes.
@@ -18,23 +26,21 @@ pub proof fn only_reads_matter(check: Check, one: [u8], other: [u8]) {
 
   claim holds(check, one) == holds(check, other)
 
-  prove every span in check.spans {
-    bytes_in(one, span.start, span.end) == bytes_in(other, span.start, span.end)
-  }
+  prove every range in check.ranges { bytes_of(range, one) == bytes_of(range, other) }
 }
 
 pub spec fn expected(check: Check, rom: [u8]) -> Int {
   match check.expected {
     :constant(value) => Int(value)
-    :stored(start) => {
-      bytes = bytes_in(rom, start, start + check.size)
+    :stored(range) => {
+      bytes = bytes_of(range, rom)
       if check.order == :big { big_endian(bytes) } else { little_endian(bytes) }
     }
   }
 }
 
 pub spec fn computed(check: Check, rom: [u8]) -> Int {
-  total = Int(total_after(check, rom, check.spans.size))
+  total = Int(total_after(check, rom, check.ranges.size))
   modulus = 1 << (8 * check.size)
   match check.formula {
     :sum(sum) => match sum.finish {
@@ -44,21 +50,20 @@ pub spec fn computed(check: Check, rom: [u8]) -> Int {
     }
     :xor => total % modulus
     :crc(crc) => {
-      register = total_after(check, rom, check.spans.size)
+      register = total_after(check, rom, check.ranges.size)
       output = if crc.is_reflected { mirrored(register, check.size) } else { register }
       Int(output ^ crc.xor_out) % modulus
     }
   }
 }
 
-// The running total or the CRC's register, once the first `count` spans have been read.
+// The running total or the CRC's register, once the first `count` ranges have been read.
 pub spec fn total_after(check: Check, rom: [u8], count: Int) -> u32 {
-  require count <= check.spans.size
+  require count <= check.ranges.size
 
   if count <= 0 { return check.init }
   earlier = total_after(check, rom, count - 1)
-  span = check.spans[count - 1]
-  bytes = bytes_in(rom, span.start, span.end)
+  bytes = bytes_of(check.ranges[count - 1], rom)
   match check.formula {
     :sum(sum) => words_after(
       Words { combining: :adding, size: sum.word_size, order: check.order },
@@ -77,8 +82,22 @@ pub spec fn total_after(check: Check, rom: [u8], count: Int) -> u32 {
 }
 
 // A description never names a byte that's outside its ROM.
-pub spec fn bytes_in(rom: [u8], start: Int, end: Int) -> [u8] {
-  if 0 <= start <= end <= rom.size { rom[start..end] } else { [] }
+pub spec fn bytes_of(range: Range, rom: [u8]) -> [u8] {
+  match range {
+    :straight(span) => if span.end <= rom.size { rom[span.start..span.end] } else { [] }
+    :woven(weave) => range_list(0, weave.size).map(place => byte_at(weave.strands, rom, place))
+  }
+}
+
+pub spec fn byte_at(strands: [Strand], rom: [u8], place: Int) -> u8 {
+  last = strands.last() else return 0
+  distance = place - last.first
+  address = last.span.start + distance / last.step
+  if distance >= 0 and distance % last.step == 0 and address < last.span.end {
+    rom.get(address) else 0
+  } else {
+    byte_at(strands[..strands.size - 1], rom, place)
+  }
 }
 
 pub type Combining = adding | xoring

@@ -1,5 +1,6 @@
 // Reads the text that describes a ROM's checks and spare bytes. README.md gives the format.
 import ./checks { ByteOrder, Check, Crc, Expected, Finish, Formula, Span, Sum, WordSize, low_bits }
+import ./ranges { Range }
 
 // The bits of `mask` may change in each byte of the span.
 pub data Spare { span: Span, mask: u8 = 0xff }
@@ -102,11 +103,11 @@ fn Line.spans(edit self) -> List<Span> {
   spans
 }
 
-fn Line.stored_address(edit self, size: WordSize) -> Size {
+fn Line.stored_range(edit self, size: WordSize) -> Range {
   word = @word("an address after at")
   address = @parse_number(word)
   if address > @rom_size - size { fail @outside("the value at {word}") }
-  address
+  :straight(Span { start: address, end: address + size })
 }
 
 fn Line.outside(self, what: Str) -> Mistake {
@@ -179,7 +180,7 @@ fn Line.check(edit self) -> Check {
     match clause {
       :over => spans = @spans()
       :equals => expected = Expected.constant(@value("equals", size))
-      :at => expected = Expected.stored(@stored_address(size))
+      :at => expected = Expected.stored(@stored_range(size))
       :init => init = @value("init", size)
       :big => order = :big
       :little => order = :little
@@ -205,13 +206,13 @@ fn Line.check(edit self) -> Check {
       :crc => :crc(crc)
     },
     size,
-    spans,
+    ranges: spans.map(span => Range.straight(span)),
     expected: expected else fail @mistake("{name} needs either equals VALUE or at ADDRESS"),
     order,
     init,
   }
 
-  if check.spans.any(span => (span.end - span.start) % check.word_size() != 0) {
+  if check.ranges.any(range => range.size() % check.word_size() != 0) {
     fail @mistake("each range of {name} has to hold whole words of {size} bytes")
   }
 

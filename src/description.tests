@@ -1,5 +1,5 @@
 import random
-import ./model
+import ./model { straight }
 
 const sample = """
   # Every part of the format.
@@ -21,17 +21,23 @@ test "reads every part of the format" {
       name: "boot",
       formula: :sum(Sum { word_size: 2, finish: :negated }),
       size: 2,
-      spans: [span(0, 0x100), span(0x180, 0x200)],
-      expected: :stored(0x1fe),
+      ranges: [straight(0, 0x100), straight(0x180, 0x200)],
+      expected: :stored(straight(0x1fe, 0x200)),
       order: :little,
       init: 7,
     },
-    Check { name: "odd", formula: :xor, size: 1, spans: [span(32, 33)], expected: :constant(0x5a) },
+    Check {
+      name: "odd",
+      formula: :xor,
+      size: 1,
+      ranges: [straight(32, 33)],
+      expected: :constant(0x5a),
+    },
     Check {
       name: "all",
       formula: :crc(Crc { poly: 0x8005, is_reflected: true, xor_out: 1 }),
       size: 2,
-      spans: [span(0, 512)],
+      ranges: [straight(0, 512)],
       expected: :constant(0),
       init: 0xffff,
     },
@@ -48,12 +54,16 @@ test "reads every part of the format" {
 
 // Writes a check as README.md says to, with its clauses in any order.
 fn line_for(check: Check, edit rng: random.Rng) -> Text {
-  ranges = check.spans.map(read => "{read.start}-0x{(read.end - 1).hex(1)}")
+  ranges = check.ranges.map(range => {
+    addresses = model.addresses_of(range)
+    "{addresses[0]}-0x{addresses[addresses.size - 1].hex(1)}"
+  })
+
   var clauses: List<Text> = ["over {ranges.join(" ")}", "init {check.init}"]
   if check.order == :little or rng.chance(0.5) { clauses.push(check.order.name) }
   clauses.push(match check.expected {
     :constant(value) => "equals 0x{value.hex(1)}"
-    :stored(address) => "at {address}"
+    :stored(range) => "at {model.addresses_of(range)[0]}"
   })
 
   family = match check.formula {

@@ -3,6 +3,7 @@
 import ./budget { Budget }
 import ./checks { Check, Crc, Span, Sum, low_bits, reflect }
 import ./checksums
+import ./ranges { Range }
 
 // A byte that the search may change. `value` is what it holds now.
 pub data Cell { address: Size, value: u8, mask: u8 } where mask != 0
@@ -133,7 +134,7 @@ pub fn System.new(goals: [Goal], cells: [Cell], edit budget: Budget) -> System {
     match goal.check.formula {
       :sum(sum) => system.sums.push(sum_equation(goal, sum, cells, index, edit budget))
       :xor => {
-        toggles = word_toggles(goal.check, goal.check.spans, index, edit budget)
+        toggles = word_toggles(goal.check, goal.check.ranges, index, edit budget)
         system.xors.push(xor_equation(goal, toggles, index, edit budget))
       }
       :crc(crc) => {
@@ -158,8 +159,25 @@ fn CellIndex.new(cells: [Cell]) -> CellIndex {
 
 const steps_per_lookup = 20
 
-// Returns the position of each cell in the span and its offset there, from the span's end back.
-fn CellIndex.cells_in(self, span: Span, edit budget: Budget) -> List<(Size, Size)> {
+// Returns the position of each cell in the range and its offset there, from the range's end back.
+fn CellIndex.cells_in(self, range: Range, edit budget: Budget) -> List<(Size, Size)> {
+  match range {
+    :straight(span) => @cells_in_span(span, edit budget)
+    :woven(weave) => {
+      var found = List<(Size, Size)>()
+      for strand in weave.strands {
+        for (cell, offset) in @cells_in_span(strand.span, edit budget) {
+          found.push((cell, strand.place_of(strand.span.start + offset)))
+        }
+      }
+
+      found.sort_by_int(((_, offset)) => -offset)
+      found
+    }
+  }
+}
+
+fn CellIndex.cells_in_span(self, span: Span, edit budget: Budget) -> List<(Size, Size)> {
   first = @entries.partition_point(((address, _)) => address < span.start)
   end = @entries.partition_point(((address, _)) => address < span.end)
   budget.spend(steps_per_lookup + end - first)
@@ -180,13 +198,13 @@ fn sum_equation(
   minus_one = u32(0) -% one
   sign = if sum.finish == :plain { one } else { minus_one }
   var addends = List<Addend>()
-  for span in check.spans {
-    for (cell, offset) in index.cells_in(span, edit budget) {
+  for range in check.ranges {
+    for (cell, offset) in index.cells_in(range, edit budget) {
       addends.push(Addend { cell, weight: sign <<% check.order.shift(offset, sum.word_size) })
     }
   }
 
-  if check.stored_span() is some(stored) {
+  if check.expected is :stored(stored) {
     for (cell, offset) in index.cells_in(stored, edit budget) {
       addends.push(Addend { cell, weight: minus_one <<% check.order.shift(offset, check.size) })
     }
@@ -203,7 +221,7 @@ fn xor_equation(
   index: CellIndex,
   edit budget: Budget,
 ) -> XorEquation {
-  if goal.check.stored_span() is some(stored) {
+  if goal.check.expected is :stored(stored) {
     toggles.append(word_toggles(goal.check, [stored], index, edit budget))
   }
 
@@ -212,13 +230,13 @@ fn xor_equation(
 
 fn word_toggles(
   check: Check,
-  spans: [Span],
+  ranges: [Range],
   index: CellIndex,
   edit budget: Budget,
 ) -> List<Toggle> {
   var toggles = List<Toggle>()
-  for span in spans {
-    for (cell, offset) in index.cells_in(span, edit budget) {
+  for range in ranges {
+    for (cell, offset) in index.cells_in(range, edit budget) {
       var by_bit = [u32(0); 8]
       for bit in 0..8 {
         by_bit[bit] = u32(1) << (bit + check.order.shift(offset, check.size))
@@ -234,12 +252,12 @@ fn word_toggles(
 // Flipping a bit that has n more bits after it toggles x^(n + width), modulo the polynomial.
 fn crc_toggles(check: Check, crc: Crc, index: CellIndex, edit budget: Budget) -> List<Toggle> {
   modulus = Modulus { poly: crc.poly, width: check.width() }
-  var toggles = List<Toggle>(), bytes_in_later_spans = 0, exponent = 0, power = u32(1)
-  for span in reverse check.spans {
-    length = span.end - span.start
-    for (cell, offset) in index.cells_in(span, edit budget) {
+  var toggles = List<Toggle>(), bytes_in_later_ranges = 0, exponent = 0, power = u32(1)
+  for range in reverse check.ranges {
+    length = range.size()
+    for (cell, offset) in index.cells_in(range, edit budget) {
       // The power that one byte leaves is the one that the byte before it needs.
-      wanted = 8 * (bytes_in_later_spans + length - 1 - offset) + modulus.width
+      wanted = 8 * (bytes_in_later_ranges + length - 1 - offset) + modulus.width
       budget.spend(if wanted == exponent { 8 } else { 500 })
       if wanted != exponent { power = modulus.power_of_x(wanted) }
       var by_bit = [u32(0); 8]
@@ -257,7 +275,7 @@ fn crc_toggles(check: Check, crc: Crc, index: CellIndex, edit budget: Budget) ->
       toggles.push(Toggle { cell, by_bit })
     }
 
-    bytes_in_later_spans += length
+    bytes_in_later_ranges += length
   }
 
   toggles

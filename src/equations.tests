@@ -7,8 +7,15 @@ fn system_for(check: Check, rom: [u8], cells: [Cell]) -> System {
 }
 
 test "a stored sum inside its own range has both weights" {
-  spans: List<Span> = [Span { start: 0, end: 3 }]
-  check = Check { name: "own", formula: :sum(Sum {}), size: 2, spans, expected: :stored(1) }
+  ranges: List<Range> = [model.straight(0, 3)]
+  check = Check {
+    name: "own",
+    formula: :sum(Sum {}),
+    size: 2,
+    ranges,
+    expected: :stored(model.straight(1, 3)),
+  }
+
   cells = [Cell { address: 0, value: 5, mask: 0xf0 }, Cell { address: 1, value: 0, mask: 0xff }]
   addends: List<Addend> = [
     Addend { cell: 0, weight: 16 << 16 },
@@ -25,10 +32,11 @@ test "addends are put in order, and those that cancel are dropped" {
 }
 
 // What the equation still lacks after a change has to be just what the changed ROM lacks.
-test "an equation predicts the effect of any change on its check" (seed: u32) {
+test "an equation predicts the effect of any change on its check" (seed: u32, is_woven: Bool) {
   var rng = random.new(seed)
   before = rng.bytes(4 + rng.below(60))
-  check = model.random_check(edit rng, "test", before.size, max_size: 4)
+  var check = model.random_check(edit rng, "test", before.size, max_size: 4)
+  if is_woven { check = model.woven(edit rng, check, before.size) }
   var cells = List<Cell>(), after = copy before
   for address, value in before {
     mask = u8(rng.below(256))

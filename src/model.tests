@@ -5,6 +5,32 @@ import ./checks { ByteOrder, Check, Crc, Expected, Finish, Formula, Span, Sum }
 import ./description { Description, Spare }
 import ./equations { Cell }
 import ./job { Job }
+import ./ranges { Range, Step, Strand, Weave }
+
+pub fn straight(start: Size, end: Size) -> Range { :straight(Span { start, end }) }
+
+// Lists the addresses of a range, in the order that they're read.
+pub fn addresses_of(range: Range) -> List<Int> {
+  match range {
+    :straight(span) => List.filled_by(span.end - span.start, i => span.start + i)
+    :woven(weave) => {
+      var placed = List<(Int, Int)>()
+      for strand in weave.strands {
+        var place: Int = strand.first
+        for address in strand.span.start..strand.span.end {
+          placed.push((place, address))
+          place += strand.step
+        }
+      }
+
+      placed.sort()
+      expect placed.map(pair => pair.0) == List.filled_by(weave.size, i => Int(i))
+      placed.map(pair => pair.1)
+    }
+  }
+}
+
+fn bytes_of(range: Range, rom: [u8]) -> List<u8> { addresses_of(range).map(at => rom[at]) }
 
 fn number(bytes: [u8], order: ByteOrder) -> Int {
   var value = 0
@@ -37,7 +63,7 @@ fn plain_crc(bytes: [u8], width: Int, init: Int, parameters: Crc) -> Int {
 
 pub fn checksum(check: Check, rom: [u8]) -> Int {
   var bytes = List<u8>(), total = Int(check.init)
-  for span in check.spans { bytes.extend(rom[span.start..span.end]) }
+  for range in check.ranges { bytes.extend(bytes_of(range, rom)) }
   modulus = 1 << (8 * check.size)
   match check.formula {
     :sum(sum) => {
@@ -59,7 +85,7 @@ pub fn checksum(check: Check, rom: [u8]) -> Int {
 pub fn passes(check: Check, rom: [u8]) -> Bool {
   checksum(check, rom) == match check.expected {
     :constant(value) => Int(value)
-    :stored(start) => number(rom[start..start + check.size], check.order)
+    :stored(range) => number(bytes_of(range, rom), check.order)
   }
 }
 
@@ -95,21 +121,56 @@ fn check_with(
     :crc(_) => 1
   }
 
-  var spans = List<Span>()
+  var ranges = List<Range>()
   for _ in 0..1 + rng.below(2) {
     length = step * (1 + rng.below(rom_size / step))
     start = rng.below(rom_size - length + 1)
-    spans.push(Span { start, end: start + length })
+    ranges.push(straight(start, start + length))
   }
 
   expected = if rng.chance(0.5) {
     Expected.constant(u32(rng.below(modulus)))
   } else {
-    Expected.stored(rng.below(rom_size - size + 1))
+    start = rng.below(rom_size - size + 1)
+    Expected.stored(straight(start, start + size))
   }
 
   order = ByteOrder.all[rng.below(2)]
-  Check { name, formula, size, spans, expected, order, init: u32(rng.below(modulus)) }
+  Check { name, formula, size, ranges, expected, order, init: u32(rng.below(modulus)) }
+}
+
+// Replaces each range with as many bytes from all over the ROM, as if they were on several chips.
+pub fn woven(edit rng: random.Rng, take check: Check, rom_size: Int) -> Check {
+  check.ranges = check.ranges.map(range => random_weave(edit rng, range.size(), rom_size))
+  if check.expected is :stored(_) {
+    check.expected = :stored(random_weave(edit rng, check.size, rom_size))
+  }
+
+  check
+}
+
+fn random_weave(edit rng: random.Rng, size: Int, rom_size: Int) -> Range {
+  var strands = List<Strand>(), is_taken = List.filled(size, false)
+  while is_taken.find(false) is some(first) {
+    step = Step(1 << rng.below(3))
+    var count = 0
+    while is_taken.get(first + count * step) == false and (count == 0 or rng.chance(0.9)) {
+      is_taken[first + count * step] = true
+      count += 1
+    }
+
+    strands.push(Strand { span: Span { start: 0, end: count }, first, step })
+  }
+
+  rng.shuffle(edit strands)
+  var end = 0, unused = rom_size - size
+  for edit strand in strands {
+    gap = rng.below(unused + 1)
+    strand.span = Span { start: end + gap, end: end + gap + strand.span.end }
+    (end, unused) = (strand.span.end, unused - gap)
+  }
+
+  :woven(Weave { size, strands })
 }
 
 // Tries every setting of the permitted bits.
@@ -140,8 +201,8 @@ pub fn passing_check(edit rng: random.Rng, name: Str, rom: [u8], max_size: Int) 
 // Sets the expected value so that this ROM passes, or `init` or `xor_out` if that value is stored.
 fn suited_to(rom: [u8], take check: Check) -> Check {
   computed = checksum(check, rom)
-  :stored(start) = check.expected else return Check { ..check, expected: :constant(u32(computed)) }
-  stored = number(rom[start..start + check.size], check.order)
+  :stored(range) = check.expected else return Check { ..check, expected: :constant(u32(computed)) }
+  stored = number(bytes_of(range, rom), check.order)
   match check.formula {
     :sum(sum) => {
       shortfall = if sum.finish == :plain { stored - computed } else { computed - stored }
@@ -180,6 +241,7 @@ pub fn cells_of(puzzle: Puzzle) -> List<Cell> {
 pub table Shape | rom_size: Int | max_size: Int | max_bits: Int {
   narrow        | 6             | 2             | 10
   wide          | 8             | 4             | 14
+  woven         | 8             | 3             | 12
 }
 
 // Makes a puzzle that's small enough for `can_pass`. It starts from a ROM that passes, and
@@ -188,7 +250,11 @@ pub table Shape | rom_size: Int | max_size: Int | max_bits: Int {
 pub fn small_puzzle(edit rng: random.Rng, shape: Shape) -> Puzzle {
   var rom = rng.bytes(shape.rom_size), permitted = List.filled(shape.rom_size, u8(0))
   count = 1 + rng.below(4)
-  checks = List.filled_by(count, i => passing_check(edit rng, "c{i}", rom, shape.max_size))
+  checks = List.filled_by(count, i => {
+    check = random_check(edit rng, "c{i}", rom.size, shape.max_size)
+    suited_to(rom, if shape == :woven { woven(edit rng, check, rom.size) } else { check })
+  })
+
   while rng.chance(0.9) {
     address = rng.below(rom.size)
     mask = [u8(0xff), 0x0f, 0x01, 0x80, 0x12, 0x2c][rng.below(6)] & ~permitted[address]

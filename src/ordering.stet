@@ -4,6 +4,7 @@
 // last, whatever else has changed. Setting it aside may free the checks whose values it covers, and
 // so on. What's left has to be solved, and setting the rest aside loses none of its solutions.
 import ./checks { Check, Span, max_word_size }
+import ./ranges { spans_of }
 
 // Both lists hold positions in the list of checks.
 pub data Plan {
@@ -16,8 +17,8 @@ pub fn plan(checks: [Check], permitted: [u8]) -> Plan {
   slots = spare_slots(checks, permitted)
   var holds_back = List<List<Size>>(), hold_counts = List.filled(checks.size, 0)
   for index, check in checks {
-    var held = check.spans.flat_map(span => stored_in(span, slots))
-    if check.stored_span() is some(own) {
+    var held = spans_of(check.ranges).flat_map(span => stored_in(span, slots))
+    for own in check.stored_spans() {
       held.append(stored_in(own, slots).filter(other => other != index))
     }
 
@@ -28,6 +29,7 @@ pub fn plan(checks: [Check], permitted: [u8]) -> Plan {
   var ready = slots.map(slot => slot.check).filter(index => hold_counts[index] == 0)
   var to_store = List<Size>(), is_set_aside = List.filled(checks.size, false)
   while ready.pop() is some(index) {
+    if is_set_aside[index] { continue }  // A value that crosses chips has several slots.
     to_store.push(index)
     is_set_aside[index] = true
     for held in holds_back[index] {
@@ -49,24 +51,23 @@ pub fn plan(checks: [Check], permitted: [u8]) -> Plan {
 pub fn Plan.store_values(self, checks: [Check], edit rom: [u8]) {
   for index in @to_store {
     check = checks[index]
-    stored = check.stored_span() else panic("only a check with a stored value is set aside")
+    :stored(stored) = check.expected else panic("only a check with a stored value is set aside")
     value = check.computed_value(rom)
-    for offset in 0..check.size {
-      rom[stored.start + offset] = u8.wrap(value >> check.order.shift(offset, check.size))
-    }
+    bytes = List.filled_by(check.size, at => u8.wrap(value >> check.order.shift(at, check.size)))
+    stored.write(edit rom, bytes)
   }
 }
 
-// Where the check at this position stores its value.
+// Where the check at this position stores its value, or one chip's part of it.
 data Slot { check: Size, span: Span }
 
-// Returns the slots that are all spare, in the order of their addresses.
+// Returns the slots of the values that are all spare, in the order of their addresses.
 fn spare_slots(checks: [Check], permitted: [u8]) -> List<Slot> {
   var slots = List<Slot>()
   for index, check in checks {
-    span = check.stored_span() else continue
-    if permitted[span.start..span.end].all(mask => mask == 0xff) {
-      slots.push(Slot { check: index, span })
+    spans = check.stored_spans()
+    if spans.all(span => permitted[span.start..span.end].all(mask => mask == 0xff)) {
+      for span in spans { slots.push(Slot { check: index, span }) }
     }
   }
 

@@ -49,11 +49,15 @@ test "a value that isn't all spare isn't simply stored" {
   expect plan_for("check a sum16 over 0-7 at 8\n{spare}") == Plan { to_solve: [0], to_store: [] }
 }
 
-test "storing mends the checks that were set aside, and disturbs no other" (seed: u32) {
+test "storing mends the checks that were set aside, and disturbs no other" (
+  seed: u32,
+  is_woven: Bool,
+) {
   var rng = random.new(seed)
   for _ in 0..20 {
     before = rng.bytes(24)
-    all = List.filled_by(1 + rng.below(4), i => model.random_check(edit rng, "c{i}", 24, 2))
+    var all = List.filled_by(1 + rng.below(4), i => model.random_check(edit rng, "c{i}", 24, 2))
+    if is_woven { all = all.map(check => model.woven(edit rng, check, 24)) }
     order = plan(all, List.filled(24, u8(0xff)))
     expect (order.to_solve + order.to_store).sorted() == List.filled_by(all.size, i => Size(i))
 

@@ -1,6 +1,7 @@
 import random
-import ./checks { Check, Expected, Formula, Span, Sum }
+import ./checks { Check, Expected, Formula, Sum }
 import ./equations { Goal }
+import ./ranges { Range }
 import ./model { Planted, Puzzle, Shape, cells_of }
 
 // Returns the mended ROM.
@@ -16,8 +17,8 @@ fn solved(puzzle: Puzzle, steps: Int = 1 << 30, favorite: u8 = 0) -> List<u8>? {
 }
 
 fn sum_puzzle(rom: [u8], total: u32) -> Puzzle {
-  spans: List<Span> = [Span { start: 0, end: rom.size }]
-  check = Check { name: "sum", formula: :sum(Sum {}), size: 2, spans, expected: :constant(total) }
+  ranges: List<Range> = [model.straight(0, rom.size)]
+  check = Check { name: "sum", formula: :sum(Sum {}), size: 2, ranges, expected: :constant(total) }
   Puzzle { rom, permitted: List.filled(rom.size, u8(0xff)), checks: [check] }
 }
 
@@ -75,11 +76,11 @@ test "a sum of wide words can be pushed to either end of its reach, and no furth
   permitted = List.filled_by(rom.size, at => if at % size == 0 { u8(0) } else { 0xff })
   lowest = 2 * (0x5a << (8 * size - 8))
   highest = lowest + 2 * ((1 << (8 * size - 8)) - 1)
-  spans: List<Span> = [Span { start: 0, end: rom.size }]
+  ranges: List<Range> = [model.straight(0, rom.size)]
   formula = Formula.sum(Sum { word_size: size })
   for total in [lowest - 1, lowest, highest, highest + 1] {
     expected = Expected.constant(u32(total))
-    checks: List<Check> = [Check { name: "sum", formula, size, spans, expected }]
+    checks: List<Check> = [Check { name: "sum", formula, size, ranges, expected }]
     answer = solved(Puzzle { rom, permitted, checks })
     expect (answer is not none) == (lowest <= total <= highest)
   }

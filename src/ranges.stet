@@ -1,0 +1,69 @@
+// The bytes that a range of a description names, in the order that a check reads them. In a set,
+// they needn't be neighbors in the ROM, which is the chips' files joined end to end.
+import ./checks { Span }
+import ./checksums
+
+pub type Step = Int where it == 1 or it == 2 or it == 4
+
+// Neighbors in the ROM, spread over the places `first`, `first + step` and so on.
+pub data Strand { span: Span, first: Size, step: Step }
+
+pub fn Strand.place_of(self, address: Size) -> Size { @first + (address - @span.start) * @step }
+
+// Each place below `size` is on one strand. Each strand is on a different chip, so none overlap.
+pub data Weave { size: Size, strands: List<Strand> }
+
+pub type Range = straight(Span) | woven(Weave)
+
+pub fn Range.size(self) -> Size {
+  match self {
+    :straight(span) => span.size()
+    :woven(weave) => weave.size
+  }
+}
+
+// Returns the bytes that are in these ranges, for when their order doesn't matter.
+pub fn spans_of(ranges: [Range]) -> List<Span> {
+  var spans = List<Span>()
+  spans.reserve(ranges.size)
+  for range in ranges {
+    match range {
+      :straight(span) => spans.push(span)
+      :woven(weave) => spans.append(weave.strands.map(strand => strand.span))
+    }
+  }
+
+  spans
+}
+
+// Passes the range's bytes to `use`. Only a woven range has to be copied for that.
+pub inline fn Range.with_bytes(self, rom: [u8], use: fn([u8]) -> u32) -> u32 {
+  match self {
+    :straight(span) => use(rom[span.start..span.end])
+    :woven(weave) => use(weave.gather(rom))
+  }
+}
+
+fn Weave.gather(self, rom: [u8]) -> List<u8> {
+  var bytes = List.filled(@size, u8(0))
+  for strand in @strands {
+    for index, byte in rom[strand.span.start..strand.span.end] {
+      bytes[strand.first + index * strand.step] = byte
+    }
+  }
+
+  bytes
+}
+
+pub fn Range.write(self, edit rom: [u8], bytes: [u8]) {
+  require bytes.size == @size()
+
+  match self {
+    :straight(span) => for place, byte in bytes { rom[span.start + place] = byte }
+    :woven(weave) => for strand in weave.strands {
+      for address in strand.span.start..strand.span.end {
+        rom[address] = bytes[strand.place_of(address)]
+      }
+    }
+  }
+}
