@@ -1,6 +1,7 @@
 // A slow and obvious version of the checks, and random ones to try it on. It shares no arithmetic
 // with the program.
 import random
+import ./board { Board, Socket }
 import ./checks { ByteOrder, Check, Crc, Expected, Finish, Formula, Span, Sum }
 import ./description { Description, Spare }
 import ./equations { Cell }
@@ -141,15 +142,15 @@ fn check_with(
 
 // Replaces each range with as many bytes from all over the ROM, as if they were on several chips.
 pub fn woven(edit rng: random.Rng, take check: Check, rom_size: Int) -> Check {
-  check.ranges = check.ranges.map(range => random_weave(edit rng, range.size(), rom_size))
+  check.ranges = check.ranges.map(range => :woven(random_weave(edit rng, range.size(), rom_size)))
   if check.expected is :stored(_) {
-    check.expected = :stored(random_weave(edit rng, check.size, rom_size))
+    check.expected = :stored(:woven(random_weave(edit rng, check.size, rom_size)))
   }
 
   check
 }
 
-fn random_weave(edit rng: random.Rng, size: Int, rom_size: Int) -> Range {
+fn random_weave(edit rng: random.Rng, size: Int, rom_size: Int) -> Weave {
   var strands = List<Strand>(), is_taken = List.filled(size, false)
   while is_taken.find(false) is some(first) {
     step = Step(1 << rng.below(3))
@@ -170,7 +171,7 @@ fn random_weave(edit rng: random.Rng, size: Int, rom_size: Int) -> Range {
     (end, unused) = (strand.span.end, unused - gap)
   }
 
-  :woven(Weave { size, strands })
+  Weave { size, strands }
 }
 
 // Tries every setting of the permitted bits.
@@ -298,4 +299,25 @@ fn noise_and_blanks(edit rng: random.Rng, size: Int) -> List<u8> {
   blank = [u8(0), 0xff][rng.below(2)]
   noise = [0.0, 0.2, 1.0, 1.0][rng.below(4)]
   List.filled_by(size, _ => if rng.chance(noise) { u8(rng.below(256)) } else { blank })
+}
+
+// A set, with the CPU address of each byte of its joined ROM.
+pub data Mapped { board: Board, cpu_addresses: List<Int> }
+
+pub fn cpu_addresses_of(socket: Socket, size: Int) -> List<Int> {
+  List.filled_by(size, offset => socket.cpu_address + offset * socket.step)
+}
+
+// Deals `size` addresses in a row to chips of any steps, in any order. Each chip is then left out
+// with the chance that's given.
+pub fn random_set(edit rng: random.Rng, base: Int, size: Int, chance_of_gap: F64 = 0.0) -> Mapped {
+  var mapped = Mapped { board: Board.new(), cpu_addresses: [] }
+  for index, strand in random_weave(edit rng, size, size).strands {
+    if index > 0 and rng.chance(chance_of_gap) { continue }
+    socket = Socket { name: "u{index}.bin", cpu_address: base + strand.first, step: strand.step }
+    mapped.board.add(socket, strand.span.size())
+    mapped.cpu_addresses.append(cpu_addresses_of(socket, strand.span.size()))
+  }
+
+  mapped
 }
