@@ -36,17 +36,17 @@ fn Chip.first_shared_address(self, other: Chip) -> Int? {
 }
 
 // Returns how many of the chip's bytes lie below this address.
-fn Chip.count_below(self, cpu_address: Size) -> Size {
+fn Chip.count_below(self, cpu_address: Int) -> Size {
   if cpu_address <= @socket.cpu_address { return 0 }
   if cpu_address > @last_cpu_address() { return @span.size() }
   (cpu_address - @socket.cpu_address).ceil_div(@socket.step)
 }
 
-fn Chip.strand_in(self, cpu_span: Span) -> Strand? {
-  start = @span.start + @count_below(cpu_span.start)
-  end = @span.start + @count_below(cpu_span.end)
+fn Chip.strand_in(self, cpu_start: Size, cpu_end: Int) -> Strand? {
+  start = @span.start + @count_below(cpu_start)
+  end = @span.start + @count_below(cpu_end)
   if start == end { return none }
-  first = @cpu_address_of(start) - cpu_span.start
+  first = @cpu_address_of(start) - cpu_start
   Strand { span: Span { start, end }, first, step: @socket.step }
 }
 
@@ -76,19 +76,21 @@ pub fn Board.add(edit self, socket: Socket, size: Size) fails Misfit {
 // The first address of a range that lies on no chip.
 pub data Gap { cpu_address: Int }
 
-// Returns the bytes that the CPU sees at these addresses.
-pub fn Board.range_at(self, cpu_span: Span) -> Range fails Gap {
-  if @first_gap(cpu_span) is some(cpu_address) { fail Gap { cpu_address } }
+// Returns the bytes that the CPU sees from `cpu_start` up to, but not including, `cpu_end`.
+pub fn Board.range_at(self, cpu_start: Size, cpu_end: Int) -> Range fails Gap {
+  require cpu_start < cpu_end
 
-  strands = @chips.filter_map(chip => chip.strand_in(cpu_span))
+  if @first_gap(cpu_start, cpu_end) is some(cpu_address) { fail Gap { cpu_address } }
+
+  strands = @chips.filter_map(chip => chip.strand_in(cpu_start, cpu_end))
   if strands is [only] { return :straight(only.span) }
-  :woven(Weave { size: cpu_span.size(), strands })
+  :woven(Weave { size: cpu_end - cpu_start, strands })
 }
 
-fn Board.first_gap(self, cpu_span: Span) -> Int? {
-  var end: Int = cpu_span.end
-  for lane in 0..period { end = @lane_end(cpu_span.start + lane, end) }
-  if end < cpu_span.end { end } else { none }
+fn Board.first_gap(self, cpu_start: Size, cpu_end: Int) -> Int? {
+  var end: Int = cpu_end
+  for lane in 0..period { end = @lane_end(cpu_start + lane, end) }
+  if end < cpu_end { end } else { none }
 }
 
 // Follows every fourth address from `start`, a chip at a time. Returns the first that's on no chip,

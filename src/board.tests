@@ -20,10 +20,8 @@ test "a chip may end at 0xffffffff, and no later" {
   var board = Board.new()
   expect board.add(Socket { ..socket, cpu_address: socket.cpu_address + 1 }, 3) fails :too_high
   board.add(socket, 3)
-  expect board.range_at(Span { start: 0xffff_ffff, end: 1 << 32 }) == model.straight(2, 3)
-  expect board.range_at(Span { start: 0xffff_ffff, end: 1 << 50 }) fails Gap {
-    cpu_address: 0x1_0000_0000,
-  }
+  expect board.range_at(0xffff_ffff, 1 << 32) == model.straight(2, 3)
+  expect board.range_at(0xffff_ffff, 1 << 50) fails Gap { cpu_address: 0x1_0000_0000 }
 }
 
 test "a range has the byte at each address, or else gives the first that has none" (seed: u32) {
@@ -33,7 +31,7 @@ test "a range has the byte at each address, or else gives the first that has non
     start = rng.below(44)
     size = 1 + rng.below(44 - start)
     expected = List.filled_by(size, i => mapped.cpu_addresses.find(start + i))
-    range = mapped.board.range_at(Span { start, end: start + size }) catch gap {
+    range = mapped.board.range_at(start, start + size) catch gap {
       expect expected.find(none) == gap.cpu_address - start
       continue
     }

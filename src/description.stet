@@ -1,36 +1,80 @@
 // Reads the text that describes a ROM's checks and spare bytes. README.md gives the format.
+import ./board { Board, Socket }
 import ./checks { ByteOrder, Check, Crc, Expected, Finish, Formula, Span, Sum, WordSize, low_bits }
-import ./ranges { Range }
+import ./ranges { Range, Step, spans_of }
 
 // The bits of `mask` may change in each byte of the span.
 pub data Spare { span: Span, mask: u8 = 0xff }
 
 // Every span and stored value in this lies inside the ROM that it was read for.
-pub data Description { checks: List<Check> = [], spares: List<Spare> = [], kept: List<Span> = [] }
+pub data Description {
+  checks: List<Check> = [],
+  spares: List<Spare> = [],
+  kept: List<Span> = [],
+  board: Board = Board.new(),
+}
 
 pub data Mistake { line_number: Int?, message: Text }
 
-pub fn parse(text: Str, rom_size: Size) -> Description fails Mistake {
-  var description = Description {}, names = Set<Text>()
+pub data ChipLine { number: Int, socket: Socket }
+
+// These lines are read first, since the others need the sizes of the files that these name.
+pub fn chip_lines(text: Str) -> List<ChipLine> fails Mistake {
+  if not text.contains("chip") { return [] }
+
+  var found = List<ChipLine>(), names = Set<Text>()
   for index, full_line in lines_of(text) {
-    (content, _) = full_line.cut('#')
-    var line = Line { number: index + 1, words: content.words().list(), rom_size }
+    if not full_line.contains("chip") { continue }
+    var line = Line.new(index + 1, full_line)
+    if not line.skip("chip") { continue }
+    socket = line.socket()
+    line.end()
+    if not names.add(socket.name) { fail line.mistake("{socket.name} is already a chip's name") }
+    found.push(ChipLine { number: line.number, socket })
+  }
+
+  found
+}
+
+pub fn ChipLine.place(self, size: Size, edit board: Board) fails Mistake {
+  board.add(@socket, size) catch misfit {
+    problem = match misfit {
+      :too_high => "goes past 0xffffffff"
+      :shares(other, cpu_address) => "shares 0x{cpu_address.hex(1)} with {other}"
+    }
+
+    fail Mistake { line_number: @number, message: "{@socket.name} {problem}" }
+  }
+}
+
+// For a set, `board` has the chips that have been placed, and the ROM is their files joined.
+pub fn parse(text: Str, rom_size: Size, board: Board = Board.new()) -> Description fails Mistake {
+  require if board.is_set() { board.rom_size() == rom_size }
+
+  memory = Memory { rom_size, board }
+  var description = Description { board }, names = Set<Text>()
+  for index, full_line in lines_of(text) {
+    var line = Line.new(index + 1, full_line)
     match line.next_word() else continue {
+      "chip" => continue
       "check" => {
-        check = line.check()
+        check = line.check(memory)
         if not names.add(check.name) { fail line.mistake("{check.name} is already a check's name") }
         description.checks.push(check)
       }
       "spare" => {
-        spans = line.spans()
+        spans = spans_of(line.ranges(memory))
         mask = if line.skip("mask") { u8(line.value("mask", size: 1)) } else { u8(0xff) }
         for span in spans { description.spares.push(Spare { span, mask }) }
       }
-      "keep" => description.kept.extend(line.spans())
-      word => fail line.mistake("expected check, spare or keep, but found '{word}'")
+      "keep" => description.kept.extend(spans_of(line.ranges(memory)))
+      word => {
+        chip = if board.is_set() { "chip, " } else { "" }
+        fail line.mistake("expected {chip}check, spare or keep, but found '{word}'")
+      }
     }
 
-    if line.next_word() is some(word) { fail line.mistake("'{word}' wasn't expected here") }
+    line.end()
   }
 
   if description.checks.is_empty() {
@@ -45,7 +89,15 @@ fn lines_of(text: Str) -> List<Text> {
   text.replace("\r\n", "\n").replace("\r", "\n").lines().map(line => copy line)
 }
 
-type Line { number: Int, words: List<Str>, rom_size: Size, at: Size = 0 }
+// The bytes that a line can name.
+type Memory { rom_size: Size, board: Board }
+
+type Line { number: Int, words: List<Str>, at: Size = 0 }
+
+fn Line.new(number: Int, text: Str) -> Line {
+  (content, _) = text.cut('#')
+  Line { number, words: content.words().list() }
+}
 
 fn Line.mistake(self, message: Str) -> Mistake { Mistake { line_number: @number, message } }
 
@@ -63,6 +115,10 @@ fn Line.skip(edit self, word: Str) -> Bool {
   is_next = @words.get(@at) == word
   if is_next { @at += 1 }
   is_next
+}
+
+fn Line.end(edit self) {
+  if @next_word() is some(word) { fail @mistake("'{word}' wasn't expected here") }
 }
 
 fn Line.parse_number(self, word: Str) -> Size {
@@ -83,9 +139,45 @@ fn Line.value(edit self, keyword: Str, size: WordSize) -> u32 {
   u32(value)
 }
 
-fn Line.span(edit self) -> Span {
+fn is_name(word: Str) -> Bool {
+  word.bytes.all(c => c.is_letter() or c.is_digit() or c is '_' | '-' | '.')
+}
+
+fn Line.socket(edit self) -> Socket {
+  name = @word("a chip's file")
+  if not is_name(name) {
+    fail @mistake("a chip's name can only have ASCII letters, digits, '_', '-' and '.'")
+  }
+
+  if not (name[0].is_letter() or name[0].is_digit()) {
+    fail @mistake("a chip's name has to begin with a letter or a digit")
+  }
+
+  if not @skip("at") { fail @mistake("expected at ADDRESS after {name}") }
+  address_word = @word("an address after at")
+  cpu_address = @parse_number(address_word)
+  if not @skip("step") { return Socket { name, cpu_address, step: 1 } }
+
+  word = @word("a number after step")
+  step = Step.of(@parse_number(word))
+    else fail @mistake("expected a step of 1, 2 or 4, but found '{word}'")
+  Socket { name, cpu_address, step }
+}
+
+// Separates any chip's name from the numbers that follow it.
+fn Memory.cut_name(self, word: Str) -> (Str?, Str) {
+  if @board.is_set() and word.cut(':') is (name, some(numbers)) { return (name, numbers) }
+  (none, word)
+}
+
+fn Memory.looks_like_range(self, word: Str) -> Bool {
+  word[0].is_digit() or @cut_name(word).0 is not none
+}
+
+fn Line.range(edit self, memory: Memory) -> Range {
   word = @word("an address or a range")
-  (from, to) = word.cut('-')
+  (name, numbers) = memory.cut_name(word)
+  (from, to) = numbers.cut('-')
   if from.is_empty() or to == "" {
     fail @mistake("write a range without spaces, as in 0x10-0x1f")
   }
@@ -93,25 +185,50 @@ fn Line.span(edit self) -> Span {
   first = @parse_number(from)
   last = @parse_number(to else from)
   if last < first { fail @mistake("{word} runs backward") }
-  if last >= @rom_size { fail @outside(word) }
-  Span { start: first, end: last + 1 }
+  memory.find(name, first, last) catch absent { fail @mistake("{word} {absent.reason}") }
 }
 
-fn Line.spans(edit self) -> List<Span> {
-  var spans: List<Span> = [@span()]
-  while @words.get(@at) is some(word) and word[0].is_digit() { spans.push(@span()) }
-  spans
+fn Line.ranges(edit self, memory: Memory) -> List<Range> {
+  var ranges: List<Range> = [@range(memory)]
+  while @words.get(@at) is some(word) and memory.looks_like_range(word) {
+    ranges.push(@range(memory))
+  }
+
+  ranges
 }
 
-fn Line.stored_range(edit self, size: WordSize) -> Range {
+fn Line.stored_range(edit self, size: WordSize, memory: Memory) -> Range {
   word = @word("an address after at")
-  address = @parse_number(word)
-  if address > @rom_size - size { fail @outside("the value at {word}") }
-  :straight(Span { start: address, end: address + size })
+  (name, number) = memory.cut_name(word)
+  first = @parse_number(number)
+  memory.find(name, first, first + size - 1) catch absent {
+    fail @mistake("the value at {word} {absent.reason}")
+  }
 }
 
-fn Line.outside(self, what: Str) -> Mistake {
-  @mistake("{what} goes past the end of the ROM, which has {@rom_size.with_noun("byte", "bytes")}")
+type Absent { reason: Text }
+
+// `first` and `last` are offsets if a chip is named, and otherwise addresses.
+fn Memory.find(self, name: Str?, first: Size, last: Int) -> Range fails Absent {
+  if name is some(wanted) {
+    chip = @board.chips.first_where(chip => chip.socket.name == wanted)
+      else fail Absent { reason: "names '{wanted}', which no chip line gives" }
+    if last >= chip.span.size() { fail past_the_end(wanted, chip.span.size()) }
+    return :straight(Span { start: chip.span.start + first, end: chip.span.start + last + 1 })
+  }
+
+  if @board.is_set() {
+    return @board.range_at(first, last + 1) catch gap {
+      fail Absent { reason: "has 0x{gap.cpu_address.hex(1)}, which lies on no chip" }
+    }
+  }
+
+  if last >= @rom_size { fail past_the_end("the ROM", @rom_size) }
+  :straight(Span { start: first, end: last + 1 })
+}
+
+fn past_the_end(file: Str, size: Size) -> Absent {
+  Absent { reason: "goes past the end of {file}, which has {size.with_noun("byte", "bytes")}" }
 }
 
 type Family = sum | xor | crc
@@ -166,21 +283,21 @@ fn Line.clause(edit self, family: Family, earlier: [Clause]) -> Clause? {
   clause
 }
 
-fn Line.check(edit self) -> Check {
+fn Line.check(edit self, memory: Memory) -> Check {
   name = @word("a check's name")
-  if not name.bytes.all(c => c.is_letter() or c.is_digit() or c is '_' | '-' | '.') {
+  if not is_name(name) {
     fail @mistake("a check's name can only have ASCII letters, digits, '_', '-' and '.'")
   }
 
   (family, size) = @kind()
-  var given = List<Clause>(), spans = List<Span>(), expected: Expected? = none
+  var given = List<Clause>(), ranges = List<Range>(), expected: Expected? = none
   var order = ByteOrder.big, init = u32(0), sum = Sum {}, crc = Crc { poly: 0 }
   while @clause(family, given) is some(clause) {
     given.push(clause)
     match clause {
-      :over => spans = @spans()
+      :over => ranges = @ranges(memory)
       :equals => expected = Expected.constant(@value("equals", size))
-      :at => expected = Expected.stored(@stored_range(size))
+      :at => expected = Expected.stored(@stored_range(size, memory))
       :init => init = @value("init", size)
       :big => order = :big
       :little => order = :little
@@ -193,7 +310,7 @@ fn Line.check(edit self) -> Check {
     }
   }
 
-  if spans.is_empty() {
+  if ranges.is_empty() {
     fail @mistake("{name} needs over, with the ranges that it reads")
   }
 
@@ -206,7 +323,7 @@ fn Line.check(edit self) -> Check {
       :crc => :crc(crc)
     },
     size,
-    ranges: spans.map(span => Range.straight(span)),
+    ranges,
     expected: expected else fail @mistake("{name} needs either equals VALUE or at ADDRESS"),
     order,
     init,

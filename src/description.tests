@@ -180,3 +180,86 @@ test "damaged text is refused, or names only bytes that the ROM has" (position: 
   expect description.spares.all(spare => spare.span.end <= 512)
   expect description.kept.all(kept => kept.end <= 512)
 }
+
+// Every chip has four bytes.
+fn parse_set(text: Str) -> Description {
+  var board = Board.new()
+  for line in chip_lines(text) { line.place(4, edit board) }
+  parse(text, board.rom_size(), board)
+}
+
+const set_sample = """
+  chip odd.bin at 0x101 step 2  # This is 0 to 3 in the joined ROM.
+  check both sum16 words over 0x105-0x10a 720-30:1-2 at:2-3 at 0x107
+  check half sum16 over at:0 at at:1
+  \tchip at at 256 step 0x2
+  spare 0x102-0x104 odd.bin:3 mask 1
+  keep 720-30:0x0-0x3 0x100
+  chip 720-30 at 0x108
+  # chip unused at 0
+  """
+
+test "reads a set, whose chip lines may come anywhere" {
+  set = parse_set(each("", "\u{feff}") + set_sample.replace("\n", each("\n", "\r\n", "\r")))
+  expect set.board.chips.map(chip => chip.socket) == [
+    Socket { name: "odd.bin", cpu_address: 0x101, step: 2 },
+    Socket { name: "at", cpu_address: 0x100, step: 2 },
+    Socket { name: "720-30", cpu_address: 0x108, step: 1 },
+  ]
+
+  [both, half] = set.checks else panic("there are two checks")
+  expect both.ranges.flat_map(model.addresses_of) == [2, 7, 3, 8, 9, 10, 9, 10, 6, 7]
+  expect both.expected is :stored(stored) and model.addresses_of(stored) == [3, 8]
+  expect half.ranges == [straight(4, 5)] and half.expected == :stored(straight(5, 7))
+  expect set.spares == [span(1, 2), span(5, 7), span(3, 4)].map(at => Spare { span: at, mask: 1 })
+  expect set.kept == [span(8, 12), span(4, 5)]
+}
+
+test "the word chip alone doesn't make a set" {
+  expect chip_lines("check chip sum8 over 0 equals 0 # chip a at 0\nchips a at 0").is_empty()
+}
+
+fn set_complaint(line: Str) -> Text {
+  text = "chip a at 0x10\nchip b at 0x14 step 2\n{line}\ncheck last sum8 over a:0 equals 0"
+  _ = parse_set(text) catch mistake {
+    expect mistake.line_number == 3
+    return mistake.message
+  }
+
+  "accepted"
+}
+
+test set_complaint {
+  "chips c at 0"                    => "expected chip, check, spare or keep, but found 'chips'"
+  "chip"                            => "expected a chip's file, but the line ends"
+  "chip c/d at 0"                   => "a chip's name can only have ASCII letters, digits, '_', '-' and '.'"
+  "chip .. at 0"                    => "a chip's name has to begin with a letter or a digit"
+  "chip c 0"                        => "expected at ADDRESS after c"
+  "chip c at"                       => "expected an address after at, but the line ends"
+  "chip c at 0 step 3"              => "expected a step of 1, 2 or 4, but found '3'"
+  "chip c at 0 step 1 step 1"       => "'step' wasn't expected here"
+  "chip a at 0"                     => "a is already a chip's name"
+  "chip c at 0x15 step 4"           => "accepted"
+  "chip c at 0x19"                  => "c shares 0x1a with b"
+  "chip c at 0xfffffffd"            => "c goes past 0xffffffff"
+  "chip c at 0x100000000000000"     => "c goes past 0xffffffff"
+  "spare 0x10-0x14"                 => "accepted"
+  "spare 0x10-0x1a"                 => "0x10-0x1a has 0x15, which lies on no chip"
+  "keep 0-0x100000000000000"        => "0-0x100000000000000 has 0x0, which lies on no chip"
+  "keep b:0-4"                      => "b:0-4 goes past the end of b, which has 4 bytes"
+  "keep b:0 c:0"                    => "c:0 names 'c', which no chip line gives"
+  "keep b:2-1"                      => "b:2-1 runs backward"
+  "keep b: 1"                       => "write a range without spaces, as in 0x10-0x1f"
+  "keep b:0-b:1"                    => "expected a number such as 255 or 0xff, but found 'b:1'"
+  "check c sum16 over a:0 at 0x14"  => "the value at 0x14 has 0x15, which lies on no chip"
+  "check c sum16 over a:0 at a:3"   => "the value at a:3 goes past the end of a, which has 4 bytes"
+  "check c xor16 over 16-20 at a:0" => "each range of c has to hold whole words of 2 bytes"
+}
+
+test "a damaged set is refused, or names only bytes that its chips have" (position: u16, byte: u8) {
+  var text = copy set_sample.bytes
+  text[Int(position) % text.size] = byte
+  set = parse_set(text.utf8_lossy()) catch _ { return }
+  spans = set.checks.flat_map(check => check.footprint()) + set.spares.map(spare => spare.span)
+  expect (spans + set.kept).all(named => named.end <= set.board.rom_size())
+}
