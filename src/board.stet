@@ -59,6 +59,14 @@ pub fn Board.is_set(self) -> Bool { not @chips.is_empty() }
 
 pub fn Board.rom_size(self) -> Size { @chips.last()?.span.end else 0 }
 
+pub fn Board.chip_holding(self, address: Size) -> read Chip? {
+  @chips.get(@chips.partition_point(chip => chip.span.end <= address))
+}
+
+pub fn Board.starts_chip(self, address: Size) -> Bool {
+  @chip_holding(address)?.span.start == address
+}
+
 pub type Misfit = too_high | shares(name: Text, cpu_address: Int)
 
 pub fn Board.add(edit self, socket: Socket, size: Size) fails Misfit {

@@ -1,11 +1,13 @@
 // What the restorer asked for, and the final test of any answer. The solver only proposes a ROM:
 // whether it's used is decided here.
+import ./board { Board }
 import ./checks { Check, Span }
 import ./checksums
 import ./description { Description, Spare }
 
 pub type Job {
   pub readonly rom: List<u8>,
+  pub readonly board: Board,  // the chips that the ROM was joined from
   pub readonly checks: List<Check>,
   pub readonly permitted: List<u8>,  // the bits that may change in each byte of the ROM
 
@@ -23,12 +25,13 @@ pub fn Job.new(rom: [u8], original: [u8], description: Description) -> Job {
   var permitted = spare_masks(description.spares, rom.size)
   forbid_spans(edit permitted, description.kept)
   held_back = forbid_differences(edit permitted, rom, original)
-  Job { rom, checks: description.checks, permitted, held_back }
+  Job { rom, board: description.board, checks: description.checks, permitted, held_back }
 }
 
 // The job has all the checks, and may change just the spare bits outside the restorer's own patch.
 pub spec fn Job.obeys(self, description: Description, original: [u8]) -> Bool {
-  @checks == description.checks and original.size == @rom.size and every address in 0..@rom.size {
+  if @checks != description.checks or @board != description.board { return false }
+  original.size == @rom.size and every address in 0..@rom.size {
     spare = spare_bits(description.spares, address)
     has_keep_line = covers(description.kept, address)
     differs = @rom[address] != original[address]
@@ -69,11 +72,11 @@ pub fn Job.held_back_from(self, names: [Text]) -> List<Span> {
   claim @lists_held_back(result, names)
 
   is_read = read_flags(@checks, names, @rom.size)
-  join_neighbors(@held_back.filter(address => is_read[address]))
+  join_neighbors(@held_back.filter(address => is_read[address]), @board)
 }
 
 pub spec fn Job.lists_held_back(self, spans: [Span], names: [Text]) -> Bool {
-  rise_with_gaps(spans) and every address: Size {
+  are_joined(spans, @board) and every address: Size {
     covers(spans, address) == (@held_back.has(address) and any_reads(@checks, names, address))
   }
 }
@@ -107,14 +110,14 @@ fn mark_spans(edit flags: [Bool], spans: [Span]) {
   for span in spans { flags[span.start..span.end].fill(true) }
 }
 
-fn join_neighbors(addresses: [Size]) -> List<Span> {
+fn join_neighbors(addresses: [Size], board: Board) -> List<Span> {
   proved require is_rising(addresses)
-  claim rise_with_gaps(result)
+  claim are_joined(result, board)
   claim every address: Size { covers(result, address) == addresses.has(address) }
 
   var spans = List<Span>()
   for address in addresses {
-    if spans.last()?.end == address {
+    if spans.last()?.end == address and not board.starts_chip(address) {
       spans[spans.size - 1].end += 1
     } else {
       spans.push(Span { start: address, end: address + 1 })
@@ -130,8 +133,15 @@ spec fn is_rising(addresses: [Size]) -> Bool {
   }
 }
 
-spec fn rise_with_gaps(spans: [Span]) -> Bool {
-  every at in 1..spans.size { spans[at - 1].end < spans[at].start }
+// The spans rise, and only touch where one chip's file meets the next. None runs across that.
+spec fn are_joined(spans: [Span], board: Board) -> Bool {
+  (every at in 1..spans.size {
+    spans[at - 1].end < spans[at].start
+      or (spans[at - 1].end == spans[at].start and board.starts_chip(spans[at].start))
+  })
+    and every span in spans {
+      every chip in board.chips { not (span.start < chip.span.start < span.end) }
+    }
 }
 
 spec fn covers(spans: [Span], address: Int) -> Bool {

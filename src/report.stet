@@ -1,5 +1,6 @@
 // The text that the command prints for each outcome.
 import ./balance { Outcome, Unsolved }
+import ./board { Board }
 import ./checks { Span }
 import ./equations { Goal }
 import ./job { Job }
@@ -10,59 +11,57 @@ pub fn text(job: Job, outcome: Outcome) -> Text {
 
   match outcome {
     :already_passes => "unchanged: every check already passes\n"
-    :balanced(rom) => patch_text(job.rom, rom)
-    :unsolved(unsolved) => unsolved_text(unsolved) + kept_line(unsolved.held_back, job.rom.size)
+    :balanced(rom) => patch_text(job.rom, rom, job.board)
+    :unsolved(unsolved) => unsolved_text(unsolved) + kept_line(unsolved.held_back, job)
   }
 }
 
 pub spec fn tells(printed: [u8], job: Job, outcome: Outcome) -> Bool {
   match outcome {
     :already_passes => printed == "unchanged: every check already passes\n"
-    :balanced(rom) => is_patch(printed, job.rom, rom)
+    :balanced(rom) => is_patch(printed, job.rom, rom, job.board)
     :unsolved(unsolved) => {
-      printed == explanation(unsolved) + kept_line(unsolved.held_back, job.rom.size).bytes
+      printed == explanation(unsolved) + kept_line(unsolved.held_back, job).bytes
     }
   }
 }
 
 // A patch has a line for each byte that differs, in order, and then only their count.
-spec fn is_patch(printed: [u8], before: [u8], after: [u8]) -> Bool {
+spec fn is_patch(printed: [u8], before: [u8], after: [u8], board: Board) -> Bool {
   if before.size != after.size { return false }
   count = range_list(0, after.size).count(at => before[at] != after[at])
   summary = "balanced: every check passes with {count.with_noun("byte", "bytes")} changed\n"
-  printed == patch_lines(before, after, after.size) + summary.bytes
+  printed == patch_lines(before, after, board, after.size) + summary.bytes
 }
 
 // The lines for the addresses below `end`.
-spec fn patch_lines(before: [u8], after: [u8], end: Int) -> [u8] {
+spec fn patch_lines(before: [u8], after: [u8], board: Board, end: Int) -> [u8] {
   require end <= before.size, end <= after.size
 
   if end <= 0 { return [] }
   at = end - 1
-  earlier = patch_lines(before, after, at)
+  earlier = patch_lines(before, after, board, at)
   if before[at] == after[at] { return earlier }
-  digits = (before.size - 1).hex(4).size
-  earlier + "0x{at.hex(digits)}: {before[at].hex(2)} -> {after[at].hex(2)}\n".bytes
+  place = span_text(Span { start: at, end }, board, before.size)
+  earlier + "{place}: {before[at].hex(2)} -> {after[at].hex(2)}\n".bytes
 }
 
-fn patch_text(before: [u8], after: [u8]) -> Text {
+fn patch_text(before: [u8], after: [u8], board: Board) -> Text {
   proved require before.size == after.size
-  claim is_patch(result, before, after)
+  claim is_patch(result, before, after, board)
 
-  digits = address_digits(before.size)
   var lines = "", count = 0
   for address, byte in after {
-    invariant lines == patch_lines(before, after, address)
+    invariant lines == patch_lines(before, after, board, address)
 
     if byte == before[address] { continue }
-    lines.add("0x{address.hex(digits)}: {before[address].hex(2)} -> {byte.hex(2)}\n")
+    place = span_text(Span { start: address, end: address + 1 }, board, before.size)
+    lines.add("{place}: {before[address].hex(2)} -> {byte.hex(2)}\n")
     count += 1
   }
 
   "{lines}balanced: every check passes with {count.with_noun("byte", "bytes")} changed\n"
 }
-
-fn address_digits(rom_size: Size) -> Size { (rom_size - 1).hex(4).size }
 
 // Only a conflict gets an "impossible" line, and checks that timed out get their own.
 spec fn explanation(unsolved: Unsolved) -> [u8] {
@@ -97,14 +96,21 @@ fn timed_out_line(names: [Text]) -> Text {
     + ", so try more spare bytes or a longer --time-limit\n"
 }
 
-fn kept_line(spans: [Span], rom_size: Size) -> Text {
+fn kept_line(spans: [Span], job: Job) -> Text {
   if spans.is_empty() { return "" }
-  digits = address_digits(rom_size)
-  ranges = spans.map(span => range_text(span, digits))
+  ranges = spans.map(span => span_text(span, job.board, job.rom.size))
   "kept: these spare bytes differ from --original: {ranges.join(" ")}\n"
 }
 
-fn range_text(span: Span, digits: Size) -> Text {
+// In a set, the span has to be within one chip.
+fn span_text(span: Span, board: Board, rom_size: Size) -> Text {
+  chip = board.chip_holding(span.start) else return offsets_text(span, rom_size)
+  offsets = Span { start: span.start - chip.span.start, end: span.end - chip.span.start }
+  "{chip.socket.name}:{offsets_text(offsets, chip.span.size())}"
+}
+
+fn offsets_text(span: Span, file_size: Size) -> Text {
+  digits = (file_size - 1).hex(4).size
   first = "0x{span.start.hex(digits)}"
   if span.end - span.start == 1 { first } else { "{first}-0x{(span.end - 1).hex(digits)}" }
 }
