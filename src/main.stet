@@ -1,9 +1,11 @@
 // The command: reads the files, balances the ROM, and prints or saves the result.
 import cli
+import file_trees
 import io
 import system
 import ./balance { Outcome }
-import ./description { Description }
+import ./board { Board }
+import ./description { ChipLine, Description, Mistake }
 import ./job { Job }
 import ./report
 import ./rounds
@@ -13,10 +15,10 @@ claim never uses files except [files.read, save]
 
 // Adjusts spare bytes in a patched ROM until all of its checksums pass.
 data Options {
-  rom: cli.File,              // the patched ROM
+  rom: cli.File,              // the patched ROM, or the folder that has a set's chips
   checks: cli.File,           // the description of its checks and spare bytes
-  out: cli.File?,             // write the balanced ROM here
-  original: cli.File?,        // the unpatched ROM: every byte that differs from it is kept
+  out: cli.File?,             // write the balanced ROM here, or a set to this new folder
+  original: cli.File?,        // the unpatched ROM or set: every byte that differs from it is kept
   time_limit: Duration = 5s,  // give up the search after this long
 }
 
@@ -83,9 +85,19 @@ fn run(options: Options) -> Exit fails Failure {
   claim if succeeds and result == :passes and options.out is not none { io.save returned _ }
 
   deadline = Clock.monotonic() + options.time_limit
-  job = load(options) catch io.Error(e) { fail bad_input("{e}") }
+  job = load(options) catch e {
+    fail match e {
+      Failure(failure) => failure
+      io.Error(reason) => bad_input("{reason}")
+      Mistake(mistake) => {
+        line = if mistake.line_number is some(number) { ":{number}" } else { "" }
+        bad_input("{options.checks.text()}{line}: {mistake.message}")
+      }
+    }
+  }
+
   outcome = balance.balance(job, deadline)
-  deliver(job, outcome, options.out?.path()) catch e {
+  deliver(job, outcome, options.out?.path()) catch io.Error(e) {
     fail Failure { exit: :write_failed, message: "{e}" }
   }
 
@@ -103,6 +115,22 @@ fn exit_for(outcome: Outcome) -> Exit {
 }
 
 fn load(options: Options) -> Job {
+  if is_folder(options.rom) {
+    text = io.read_text(options.checks.path())
+    lines = description.chip_lines(text)
+    if not lines.is_empty() { return load_set(options, text, lines) }
+  }
+
+  load_rom(options)
+}
+
+fn is_folder(file: cli.File) -> Bool { io.stat(file.path())?.kind == :folder }
+
+fn not_a_folder(file: cli.File) -> Failure {
+  bad_input("{file.text()} isn't a folder, but the description has chip lines")
+}
+
+fn load_rom(options: Options) -> Job {
   claim if succeeds and options.out is some(out) { is_no_input(out.path(), options) }
   claim if succeeds and options.out is some(out) { is_apart_from_report(out.path()) }
   claim if succeeds {
@@ -113,7 +141,7 @@ fn load(options: Options) -> Job {
   claim if succeeds {
     any io.read_text(path) returned text {
       identical(path, options.checks.path())
-        and any description.parse(parsed, _) returned described {
+        and any description.parse(parsed, _, _) returned described {
           parsed == text and is_loaded_from(result, described, options.original)
         }
     }
@@ -139,11 +167,9 @@ fn load(options: Options) -> Job {
 
   rom = io.read(options.rom.path())
   text = io.read_text(options.checks.path())
-  described = description.parse(text, rom.size) catch mistake {
-    line = if mistake.line_number is some(number) { ":{number}" } else { "" }
-    fail bad_input("{options.checks.text()}{line}: {mistake.message}")
-  }
+  if not description.chip_lines(text).is_empty() { fail not_a_folder(options.rom) }
 
+  described = description.parse(text, rom.size)
   original_file = options.original else return Job.new(rom, rom, described)
   original = io.read(original_file.path())
   if original.size != rom.size {
@@ -162,6 +188,41 @@ spec fn is_loaded_from(job: Job, described: Description, original_file: cli.File
     job.obeys(described, job.rom)
   }
 }
+
+fn load_set(options: Options, text: Str, lines: [ChipLine]) -> Job {
+  if options.out is some(out) and io.exists(out.path()) { fail bad_input("--out already exists") }
+  if options.original is some(folder) and not is_folder(folder) { fail not_a_folder(folder) }
+
+  var rom = List<u8>(), board = Board.new()
+  for line in lines {
+    name = line.socket.name
+    bytes = io.read(chip_path(options.rom, name))
+    if bytes.is_empty() { fail bad_input("{name} is empty") }
+    line.place(bytes.size, edit board)
+    rom.append(bytes)
+  }
+
+  described = description.parse(text, rom.size, board)
+  folder = options.original else return Job.new(rom, rom, described)
+  Job.new(rom, read_originals(folder, board), described)
+}
+
+fn read_originals(folder: cli.File, board: Board) -> List<u8> {
+  var original = List<u8>()
+  for chip in board.chips {
+    name = chip.socket.name
+    bytes = io.read(chip_path(folder, name))
+    if bytes.size != chip.span.size() {
+      fail bad_input("{name}'s size is {chip.span.size()}, but the original's is {bytes.size}")
+    }
+
+    original.append(bytes)
+  }
+
+  original
+}
+
+fn chip_path(folder: cli.File, name: Str) -> Path { "{folder.path()}/{name}" }
 
 spec fn is_no_input(path: Path, options: Options) -> Bool {
   is_apart(path, options.rom)
@@ -217,5 +278,22 @@ fn deliver(job: Job, outcome: Outcome, out: Path?) {
 fn save(job: Job, rom: [u8], path: Path) {
   proved require job.accepts(rom)
 
-  io.save(path, rom)
+  if job.board.is_set() { save_chips(job.board, rom, path) } else { io.save(path, rom) }
+}
+
+// The folder is filled under another name, and then renamed, so it appears whole or not at all.
+fn save_chips(board: Board, rom: [u8], folder: Path) {
+  options = system.TreeOptions {
+    max_total_bytes: rom.size,
+    max_entries: board.chips.size,
+    mode: 0o666,
+  }
+
+  file_trees.save_tree_with(folder, options, (edit tree) => {
+    for chip in board.chips {
+      tree.add_file(chip.socket.name, add => add(rom[chip.span.start..chip.span.end]))
+    }
+  }) catch e {
+    fail Failure { exit: :write_failed, message: "\"{folder.display()}\": {e}" }
+  }
 }

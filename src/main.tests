@@ -345,3 +345,180 @@ test "two runs with the same output act as if one ran after the other" with scen
     check_concurrent("rom checks -o out", "rom keeping -o out")
   })
 }
+
+// Each pair is a file's name and its bytes.
+fn write_set(folder: Str, files: [(Str, Str)]) {
+  for (name, bytes) in files { write_file("{folder}/{name}", bytes) }
+}
+
+fn with_set(checks: Str, files: [(Str, Str)], scene: fn()) {
+  scenarios.run(main, autostart: false, () => {
+    write_file("checks", checks)
+    write_set("patched", files)
+    scene()
+  })
+}
+
+fn with_two_chips(scene: fn()) {
+  checks = """
+    check program sum16 over 0x8000-0x8006 at 0x8007
+    spare 0x8007-0x8008
+    chip u6.bin at 0x8000
+    chip u7.bin at 0x8004
+    """
+
+  with_set(checks, [("u6.bin", "5 BA"), ("u7.bin", "LLS.."), ("notes.txt", "not a chip\n")], scene)
+}
+
+test "a check may cross chips, and --out gets every chip and nothing else" with scenarios {
+  stdout = """
+    u7.bin:0x0003: 2e -> 01
+    u7.bin:0x0004: 2e -> c3
+    balanced: every check passes with 2 bytes changed
+
+    """
+
+  with_two_chips(() => {
+    expect run_command("patched checks -o {each("out", "out/")}") == CommandResult { stdout }
+    expect read_file("out/u6.bin") == "5 BA" and read_file("out/notes.txt") is none
+    expect read_file_bytes("out/u7.bin") == concat(["LLS", [0x01, 0xc3]])
+    expect read_file("patched/u7.bin") == "LLS.."
+
+    expect run_command("out checks -o again").stdout == "unchanged: every check already passes\n"
+    expect read_file_bytes("again/u7.bin") == read_file_bytes("out/u7.bin")
+  })
+}
+
+test "words and a stored value may be split between even and odd chips" with scenarios {
+  checks = """
+    chip odd.bin at 0x100001 step 2
+    chip even.bin at 0x100000 step 2
+    check program sum16 over 0x100000-0x100005 at 0x100006 words
+    spare 0x100006-0x100007
+    """
+
+  stdout = """
+    odd.bin:0x0003: 2e -> 2c
+    even.bin:0x0003: 2e -> ca
+    balanced: every check passes with 2 bytes changed
+
+    """
+
+  with_set(checks, [("odd.bin", "bdf."), ("even.bin", "ACE.")], () => {
+    expect run_command("patched checks") == CommandResult { stdout }
+  })
+}
+
+test "a byte is the same by its address and by its chip's name" with scenarios {
+  checks = """
+    chip 720-30.lo at 0x4000 step 2
+    chip 720-31.hi at 0x4001 step 2
+    check pair xor8 over 0x4000-0x400b equals 0x0
+    check low sum16 over 720-30.lo:0x0-0x3 at 720-30.lo:0x4 little
+    spare {each("0x4008-0x400b", "720-30.lo:4-5 720-31.hi:4-5")}
+    keep {each("720-31.hi:0x5", "0x400b")}
+    """
+
+  stdout = """
+    720-30.lo:0x0004: 2e -> 0a
+    720-30.lo:0x0005: 2e -> 01
+    720-31.hi:0x0004: 2e -> 2d
+    balanced: every check passes with 3 bytes changed
+
+    """
+
+  with_set(checks, [("720-30.lo", "ABCD.."), ("720-31.hi", "wxyz..")], () => {
+    expect run_command("patched checks") == CommandResult { stdout }
+  })
+}
+
+test "a set with no patch gets a kept line, and no folder" with scenarios {
+  checks = """
+    chip odd.bin at 0x101 step 2
+    chip even.bin at 0x100 step 2
+    check bank sum8 over odd.bin:0x1-0x3 0x100 even.bin:0x1 0x106 equals 0x46
+    spare 0x100-0x107
+    """
+
+  stdout = """
+    unsatisfied: bank computes 0x4c but expects 0x46
+    impossible: no setting of the spare bits passes bank
+    {kept} odd.bin:0x0001-0x0003 even.bin:0x0000-0x0001 even.bin:0x0003
+
+    """
+
+  with_set(checks, [("odd.bin", "abbb"), ("even.bin", "bbab")], () => {
+    write_set("factory", [("odd.bin", "aaaa"), ("even.bin", "aaaa")])
+
+    // The second run would be refused if the first had made the folder.
+    for _ in 0..2 {
+      expect run_command("patched checks --original factory -o out")
+        == CommandResult { exit_code: 1, stdout }
+    }
+  })
+}
+
+test "an address on no chip is refused, with its line" with scenarios {
+  checks = """
+    chip u6.bin at 0x8000
+    chip u7.bin at 0x8004 step 2
+    check program sum8 over 0x8000-0x800a equals 0x0
+    spare 0x8000
+    """
+
+  with_set(checks, [("u6.bin", "ABCD"), ("u7.bin", "EFGH")], () => {
+    expect run_command("patched checks")
+      == refusal("checks:3: 0x8000-0x800a has 0x8005, which lies on no chip")
+  })
+}
+
+test "a set's --out can't exist already" with scenarios {
+  checks = "chip u6.bin at 0x8000\ncheck program sum8 over 0x8000-0x8001 at 0x8002\nspare 0x8002"
+  with_set(checks, [("u6.bin", "02a.")], () => {
+    write_file("balanced/u6.bin", "01a.")
+    out = each("balanced", "patched", "patched/u6.bin", "checks")
+    expect run_command("patched checks -o {out}") == refusal("--out already exists")
+    expect read_file("balanced/u6.bin") == "01a." and read_file("patched/u6.bin") == "02a."
+  })
+}
+
+test "a set's bad files are refused" with scenarios {
+  with_two_chips(() => {
+    write_set("lacking", [("u6.bin", "5 BA")])
+    write_set("blank", [("u6.bin", "5 BA"), ("u7.bin", "")])
+    write_set("shifted", [("u6.bin", "5 BAL"), ("u7.bin", "LS..")])
+    missing = refusal(`"lacking/u7.bin": no such file or folder`)
+    no_folder = refusal("patched/u6.bin isn't a folder, but the description has chip lines")
+    expect run_command("lacking checks") == missing
+    expect run_command("blank checks") == refusal("u7.bin is empty")
+    expect run_command("shifted checks") == refusal("checks:4: u7.bin shares 0x8004 with u6.bin")
+    expect run_command("patched/u6.bin checks") == no_folder
+    expect run_command("patched checks --original patched/u6.bin") == no_folder
+    expect run_command("patched checks --original lacking") == missing
+    expect run_command("patched checks --original blank")
+      == refusal("u7.bin's size is 5, but the original's is 0")
+    expect run_command("patched checks --original shifted")
+      == refusal("u6.bin's size is 4, but the original's is 5")
+  })
+}
+
+test "a set that can't be saved isn't reported as balanced" with scenarios {
+  with_two_chips(() => {
+    stderr = "rombalance: \"nowhere/out\": no such file or folder\n"
+    expect run_command("patched checks -o nowhere/out") == CommandResult { exit_code: 4, stderr }
+  })
+}
+
+test "whatever fails, a set's folder is whole or isn't there" with scenarios {
+  with_two_chips(() => check_all_or_nothing("patched checks -o out"))
+}
+
+test "of two runs that make the same folder, just one succeeds" with scenarios {
+  with_two_chips(() => {
+    write_set("other", [("u6.bin", "7 BA"), ("u7.bin", "LLS..")])
+
+    // A run that finds this out after its search has failed to write, and wasn't refused.
+    busy: List<Text> = [`"out": it already exists`, `"out": it's busy`]
+    check_concurrent("patched checks -o out", "other checks -o out", busy: busy)
+  })
+}
