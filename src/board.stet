@@ -15,6 +15,8 @@ pub data Socket { name: Text, cpu_address: Size, step: Step }
 // `span` is where the chip's file is in the ROM.
 pub data Chip { socket: Socket, span: Span }
 
+pub fn Chip.bytes(self, rom: [u8]) -> [u8] { rom[@span.start..@span.end] }
+
 pub fn Chip.cpu_address_of(self, address: Size) -> Int {
   @socket.cpu_address + (address - @span.start) * @socket.step
 }
@@ -65,6 +67,10 @@ pub fn Board.chip_holding(self, address: Size) -> read Chip? {
 
 pub fn Board.starts_chip(self, address: Size) -> Bool {
   @chip_holding(address)?.span.start == address
+}
+
+pub fn Board.chips_that_differ(self, one: [u8], other: [u8]) -> List<Chip> {
+  @chips.filter(chip => chip.bytes(one) != chip.bytes(other))
 }
 
 pub type Misfit = too_high | shares(name: Text, cpu_address: Int)

@@ -7,7 +7,8 @@ import ./description { Description, Spare }
 
 pub type Job {
   pub readonly rom: List<u8>,
-  pub readonly board: Board,  // the chips that the ROM was joined from
+  pub readonly original: List<u8>?,  // the ROM from before the restorer's patch, if that's known
+  pub readonly board: Board,         // the chips that the ROM was joined from
   pub readonly checks: List<Check>,
   pub readonly permitted: List<u8>,  // the bits that may change in each byte of the ROM
 
@@ -15,21 +16,27 @@ pub type Job {
   pub readonly held_back: List<Size>,
 }
   claim @permitted.size == @rom.size
+  claim if @original is some(bytes) { bytes.size == @rom.size }
   claim is_rising(@held_back) and every address in @held_back { address < @rom.size }
 
-// `original` is the ROM from before the restorer's patch. If that isn't known, pass `rom` again.
-pub fn Job.new(rom: [u8], original: [u8], description: Description) -> Job {
-  require original.size == rom.size
-  claim result.rom == rom and result.obeys(description, original)
+pub fn Job.new(take rom: List<u8>, take original: List<u8>?, description: Description) -> Job {
+  require if original is some(bytes) { bytes.size == rom.size }
+  claim result.rom == old rom and result.original == old original and result.obeys(description)
 
   var permitted = spare_masks(description.spares, rom.size)
   forbid_spans(edit permitted, description.kept)
-  held_back = forbid_differences(edit permitted, rom, original)
-  Job { rom, board: description.board, checks: description.checks, permitted, held_back }
+  held_back = if original is some(bytes) {
+    forbid_differences(edit permitted, rom, bytes)
+  } else {
+    []
+  }
+
+  Job { rom, original, board: description.board, checks: description.checks, permitted, held_back }
 }
 
 // The job has all the checks, and may change just the spare bits outside the restorer's own patch.
-pub spec fn Job.obeys(self, description: Description, original: [u8]) -> Bool {
+pub spec fn Job.obeys(self, description: Description) -> Bool {
+  original = @original else @rom
   if @checks != description.checks or @board != description.board { return false }
   original.size == @rom.size and every address in 0..@rom.size {
     spare = spare_bits(description.spares, address)

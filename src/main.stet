@@ -170,7 +170,7 @@ fn load_rom(options: Options) -> Job {
   if not description.chip_lines(text).is_empty() { fail not_a_folder(options.rom) }
 
   described = description.parse(text, rom.size)
-  original_file = options.original else return Job.new(rom, rom, described)
+  original_file = options.original else return Job.new(rom, none, described)
   original = io.read(original_file.path())
   if original.size != rom.size {
     fail bad_input("the ROM's size is {rom.size}, but the original's is {original.size}")
@@ -182,10 +182,10 @@ fn load_rom(options: Options) -> Job {
 spec fn is_loaded_from(job: Job, described: Description, original_file: cli.File?) -> Bool {
   if original_file is some(file) {
     any io.read(path) returned original {
-      identical(path, file.path()) and job.obeys(described, original)
+      identical(path, file.path()) and job.original == original and job.obeys(described)
     }
   } else {
-    job.obeys(described, job.rom)
+    job.original is none and job.obeys(described)
   }
 }
 
@@ -203,7 +203,7 @@ fn load_set(options: Options, text: Str, lines: [ChipLine]) -> Job {
   }
 
   described = description.parse(text, rom.size, board)
-  folder = options.original else return Job.new(rom, rom, described)
+  folder = options.original else return Job.new(rom, none, described)
   Job.new(rom, read_originals(folder, board), described)
 }
 
@@ -290,9 +290,7 @@ fn save_chips(board: Board, rom: [u8], folder: Path) {
   }
 
   file_trees.save_tree_with(folder, options, (edit tree) => {
-    for chip in board.chips {
-      tree.add_file(chip.socket.name, add => add(rom[chip.span.start..chip.span.end]))
-    }
+    for chip in board.chips { tree.add_file(chip.socket.name, add => add(chip.bytes(rom))) }
   }) catch e {
     fail Failure { exit: :write_failed, message: "\"{folder.display()}\": {e}" }
   }

@@ -216,6 +216,23 @@ fn suited_to(rom: [u8], take check: Check) -> Check {
   check
 }
 
+// Makes a check that reads these addresses one by one, and that the ROM passes.
+pub fn check_over(addresses: [Int], stored: [Int], is_crc: Bool, rom: [u8]) -> Check {
+  strands = List.filled_by(stored.size, first => {
+    Strand { span: Span { start: stored[first], end: stored[first] + 1 }, first, step: 1 }
+  })
+
+  check = Check {
+    name: "test",
+    formula: if is_crc { :crc(Crc { poly: 0x2f }) } else { :sum(Sum {}) },
+    size: stored.size,
+    ranges: addresses.map(at => straight(at, at + 1)),
+    expected: :stored(:woven(Weave { size: stored.size, strands })),
+  }
+
+  suited_to(rom, check)
+}
+
 pub data Puzzle { rom: List<u8>, permitted: List<u8>, checks: List<Check> }
 
 pub fn job_of(puzzle: Puzzle) -> Job {

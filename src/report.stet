@@ -10,16 +10,21 @@ pub fn text(job: Job, outcome: Outcome) -> Text {
   claim tells(result, job, outcome)
 
   match outcome {
-    :already_passes => "unchanged: every check already passes\n"
-    :balanced(rom) => patch_text(job.rom, rom, job.board)
+    :already_passes => "unchanged: every check already passes\n{burn_line(job, job.rom)}"
+    :balanced(rom) => patch_text(job.rom, rom, job.board) + burn_line(job, rom)
     :unsolved(unsolved) => unsolved_text(unsolved) + kept_line(unsolved.held_back, job)
   }
 }
 
 pub spec fn tells(printed: [u8], job: Job, outcome: Outcome) -> Bool {
   match outcome {
-    :already_passes => printed == "unchanged: every check already passes\n"
-    :balanced(rom) => is_patch(printed, job.rom, rom, job.board)
+    :already_passes => {
+      printed == "unchanged: every check already passes\n".bytes + burn_line(job, job.rom).bytes
+    }
+    :balanced(rom) => {
+      rom.size == job.rom.size
+        and printed == patch(job.rom, rom, job.board) + burn_line(job, rom).bytes
+    }
     :unsolved(unsolved) => {
       printed == explanation(unsolved) + kept_line(unsolved.held_back, job).bytes
     }
@@ -27,11 +32,12 @@ pub spec fn tells(printed: [u8], job: Job, outcome: Outcome) -> Bool {
 }
 
 // A patch has a line for each byte that differs, in order, and then only their count.
-spec fn is_patch(printed: [u8], before: [u8], after: [u8], board: Board) -> Bool {
-  if before.size != after.size { return false }
+spec fn patch(before: [u8], after: [u8], board: Board) -> [u8] {
+  require before.size == after.size
+
   count = range_list(0, after.size).count(at => before[at] != after[at])
   summary = "balanced: every check passes with {count.with_noun("byte", "bytes")} changed\n"
-  printed == patch_lines(before, after, board, after.size) + summary.bytes
+  patch_lines(before, after, board, after.size) + summary.bytes
 }
 
 // The lines for the addresses below `end`.
@@ -48,7 +54,7 @@ spec fn patch_lines(before: [u8], after: [u8], board: Board, end: Int) -> [u8] {
 
 fn patch_text(before: [u8], after: [u8], board: Board) -> Text {
   proved require before.size == after.size
-  claim is_patch(result, before, after, board)
+  claim result == patch(before, after, board)
 
   var lines = "", count = 0
   for address, byte in after {
@@ -61,6 +67,12 @@ fn patch_text(before: [u8], after: [u8], board: Board) -> Text {
   }
 
   "{lines}balanced: every check passes with {count.with_noun("byte", "bytes")} changed\n"
+}
+
+fn burn_line(job: Job, rom: [u8]) -> Text {
+  original = job.original else return ""
+  names = job.board.chips_that_differ(original, rom).map(chip => chip.socket.name)
+  if names.is_empty() { "" } else { "burn: {names.join(" ")}\n" }
 }
 
 // Only a conflict gets an "impossible" line, and checks that timed out get their own.

@@ -20,6 +20,7 @@ test "a patch follows the chip lines, with as many digits as each file alone wou
     "big:0x00000: 00 -> 34",
     "small:0x0001: 00 -> 12",
     "balanced: every check passes with 2 bytes changed",
+    "burn: big small",
   ]
 }
 
