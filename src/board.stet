@@ -17,7 +17,7 @@ pub data Chip { socket: Socket, span: Span }
 
 pub fn Chip.bytes(self, rom: [u8]) -> [u8] { rom[@span.start..@span.end] }
 
-pub fn Chip.cpu_address_of(self, address: Size) -> Int {
+fn Chip.cpu_address_of(self, address: Size) -> Int {
   @socket.cpu_address + (address - @span.start) * @socket.step
 }
 
@@ -67,6 +67,11 @@ pub fn Board.chip_holding(self, address: Size) -> read Chip? {
 
 pub fn Board.starts_chip(self, address: Size) -> Bool {
   @chip_holding(address)?.span.start == address
+}
+
+pub fn Board.cpu_address_of(self, address: Size) -> Int {
+  chip = @chip_holding(address) else panic("every byte of a set is on a chip")
+  chip.cpu_address_of(address)
 }
 
 pub fn Board.chips_that_differ(self, one: [u8], other: [u8]) -> List<Chip> {

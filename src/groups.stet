@@ -2,6 +2,7 @@
 // search.
 import graph
 import random
+import ./board { Board }
 import ./budget { Budget }
 import ./checks { Span }
 import ./checksums
@@ -301,15 +302,15 @@ pub fn Group.cells(
   }
 
   var cells = List<Cell>(), is_placed = List.filled(@runs.size, false)
-  for index in @run_order(run_limit, variation, edit budget) {
+  for stretch in @search_order(@stretches(job.board), run_limit, variation, edit budget) {
     invariant every at, run in @runs {
       if is_placed[at] {
         has_cells(cells, run.span.start, min(run.span.end, run.span.start + run_limit))
       }
     }
 
-    @runs[index].add_cells(edit cells, job, run_limit)
-    is_placed[index] = true
+    cells.append(@cells_in(stretch, job, run_limit))
+    for index in stretch.runs { is_placed[index] = true }
   }
 
   if is_placed.has(false) { panic("a run of spare bytes was left out of the search") }
@@ -320,6 +321,24 @@ spec fn has_cells(cells: [Cell], start: Int, end: Int) -> Bool {
   every address in start..end {
     any cell in cells { cell.address == address }
   }
+}
+
+fn Group.cells_in(self, stretch: Stretch, job: Job, run_limit: Int) -> List<Cell> {
+  proved require @is_whole(job.permitted)
+  claim every cell in result { is_spare_byte(cell, job.rom, job.permitted) }
+  claim every at, run in @runs {
+    if stretch.runs.has(at) {
+      has_cells(result, run.span.start, min(run.span.end, run.span.start + run_limit))
+    }
+  }
+
+  var cells = List<Cell>()
+  for index in stretch.runs { @runs[index].add_cells(edit cells, job, run_limit) }
+  if stretch.runs.size > 1 {
+    cells.sort_by_int(cell => job.board.cpu_address_of(cell.address))
+  }
+
+  cells
 }
 
 fn Run.add_cells(self, edit cells: List<Cell>, job: Job, run_limit: Int) {
@@ -333,33 +352,68 @@ fn Run.add_cells(self, edit cells: List<Cell>, job: Job, run_limit: Int) {
   }
 }
 
+// The positions of runs that would be one, if they weren't split between chips. A sum of words is
+// hard to meet unless the bytes of each word are searched together.
+data Stretch { runs: List<Size> }
+
+fn Group.stretches(self, board: Board) -> List<Stretch> {
+  positions = List.filled_by(@runs.size, index => Size(index))
+  if not board.is_set() { return positions.map(index => Stretch { runs: [index] }) }
+
+  // For each mask and list of goals, this has the latest stretch, and its last CPU address.
+  var latest = Map<(u8, List<Size>), (Size, Int)>(), stretches = List<Stretch>()
+  for index in positions.sorted_by(at => board.cpu_address_of(@runs[at].span.start)) {
+    Run { span, mask, goals } = @runs[index]
+    (first, last) = (board.cpu_address_of(span.start), board.cpu_address_of(span.end - 1))
+    if latest.get((mask, goals)) is some((at, reach)) and first <= reach + 1 {
+      stretches[at].runs.push(index)
+      latest[(mask, goals)] = (at, max(reach, last))
+    } else {
+      latest[(mask, goals)] = (stretches.size, last)
+      stretches.push(Stretch { runs: [index] })
+    }
+  }
+
+  stretches
+}
+
 // The check with the fewest bits left to place goes next, so that checks are settled one at a time
-// and a wrong choice shows soon. Its largest run goes last, to leave the most room for mending it.
-// Each `variation` other than 0 blurs those sizes differently, to get a search out of a bad order.
-fn Group.run_order(self, run_limit: Int, variation: Int, edit budget: Budget) -> List<Size> {
+// and a wrong choice shows soon. Its largest stretch goes last, to leave the most room for mending
+// it. Each `variation` other than 0 blurs those sizes differently, to get a search out of a bad
+// order.
+fn Group.search_order(
+  self,
+  stretches: [Stretch],
+  run_limit: Int,
+  variation: Int,
+  edit budget: Budget,
+) -> List<Stretch> {
   var rng = random.new(variation)
-  sizes = @runs.map(run => {
+  sizes = stretches.map(stretch => {
     blur = if variation == 0 { 1 } else { 1 << rng.below(4) }
-    blur * run.mask.count_ones() * min(run.span.end - run.span.start, run_limit)
+    byte_count = stretch.runs.sum(at => min(@runs[at].span.size(), run_limit))
+    blur * @first_run(stretch).mask.count_ones() * byte_count
   })
 
-  var runs_by_goal = List.filled(@goals.size, List<Size>()), left = List.filled(@goals.size, 0)
-  for index, run in @runs {
-    for goal in run.goals {
-      runs_by_goal[goal].push(index)
+  var by_goal = List.filled(@goals.size, List<Size>()), left = List.filled(@goals.size, 0)
+  for index, stretch in stretches {
+    for goal in @first_run(stretch).goals {
+      by_goal[goal].push(index)
       left[goal] += sizes[index]
     }
   }
 
-  var order = List<Size>(), is_placed = List.filled(@runs.size, false)
+  var order = List<Stretch>(), is_placed = List.filled(stretches.size, false)
   while left.find_min_by(size => (size == 0, size)) is some(next) and left[next] > 0 {
     budget.spend(left.size)
-    for index in runs_by_goal[next].filter(at => not is_placed[at]).sorted_by(at => sizes[at]) {
-      order.push(index)
+    for index in by_goal[next].filter(at => not is_placed[at]).sorted_by(at => sizes[at]) {
+      order.push(stretches[index])
       is_placed[index] = true
-      for goal in @runs[index].goals { left[goal] -= sizes[index] }
+      for goal in @first_run(stretches[index]).goals { left[goal] -= sizes[index] }
     }
   }
 
   order
 }
+
+fn Group.first_run(self, stretch: Stretch) -> read Run { @runs[stretch.runs[0]] }

@@ -44,6 +44,22 @@ test "an inner check's cells come before those that can mend the outer one" {
   expect cells_of(group, job, 2, 0).map(cell => cell.address) == [16, 17, 0, 1]
 }
 
+test "spare bytes in a row are searched in the CPU's order, whichever chips they're on" {
+  text = """
+    chip odd  at 1 step 2
+    chip even at 0 step 2
+    check a sum32 words over 0-31 equals 1
+    spare 3-7 20-22
+    """
+
+  var board = Board.new()
+  for line in description.chip_lines(text) { line.place(16, edit board) }
+  job = Job.new(blank_rom, none, description.parse(text, blank_rom.size, board))
+  [group] = groups_of(job) else panic("there's one check")
+  expect cells_of(group, job, 4, 0).map(cell => board.cpu_address_of(cell.address))
+    == [20, 21, 22, 3, 4, 5, 6, 7]
+}
+
 // "Impossible" rests on this: a search of all of a group's cells has left out nothing that matters.
 test "a group has every spare byte that its checks depend on, and shares none" (seed: u32) {
   var rng = random.new(seed)

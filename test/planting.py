@@ -7,8 +7,10 @@ import functools
 import operator
 import os
 import random
+import shutil
 import subprocess
 import zlib
+from pathlib import Path
 
 CRC16 = "crc16 poly 0x1021 init 0xffff"
 CRC32 = "crc32 poly 0x04c11db7 init 0xffffffff xorout 0xffffffff reflected"
@@ -48,9 +50,10 @@ FORMULAS = {
 }
 
 
-def run(name, layout, rom_size, seed):
+def run(name, layout, rom_size, seed, chip_count=1):
     """`layout(rng)` returns the checks as (kind, start, end), and spares as (start, size, mask).
 
+    With a `chip_count` of 2 or 4, the ROM's bytes are dealt to that many chips in turn.
     Returns how many bytes were changed.
     """
     rng = random.Random(seed)
@@ -66,20 +69,33 @@ def run(name, layout, rom_size, seed):
                 blank = [0x00, 0xFF, rng.randrange(256)][seed % 3]
                 rom[address] = rom[address] & ~mask | blank & mask
                 permitted[address] = mask
-    with open("rom", "wb") as file:
-        file.write(rom)
 
-    command = [os.environ["PROGRAM"], "rom", "checks", "-o", "out", "--time-limit", "30s"]
+        # Each file has its label in a patch, its first address, and its paths before and after.
+        if chip_count == 1:
+            source, target, files = "rom", "out", [("", 0, "rom", "out")]
+        else:
+            source, target, files = "chips", "balanced", []
+            os.makedirs(source, exist_ok=True)
+            shutil.rmtree(target, ignore_errors=True)
+            for first in rng.sample(range(chip_count), chip_count):
+                print(f"chip u{first} at {first} step {chip_count}", file=file)
+                files.append((f"u{first}:", first, f"{source}/u{first}", f"{target}/u{first}"))
+    for _, first, path, _ in files:
+        Path(path).write_bytes(rom[first::chip_count])
+
+    command = [os.environ["PROGRAM"], source, "checks", "-o", target, "--time-limit", "30s"]
     result = subprocess.run(command, capture_output=True, text=True)
     assert result.returncode == 0, (name, seed, result)
-    with open("out", "rb") as file:
-        out = file.read()
+    out, patch = bytearray(rom_size), []
+    for label, first, _, path in files:
+        before, after = rom[first::chip_count], Path(path).read_bytes()
+        out[first::chip_count] = after
+        digits = len(f"{len(before) - 1:04x}")
+        changes = [(at, a, b) for at, (a, b) in enumerate(zip(before, after)) if a != b]
+        patch += [f"{label}0x{at:0{digits}x}: {a:02x} -> {b:02x}" for at, a, b in changes]
 
     assert [FORMULAS[kind](out[start:end]) for kind, start, end in checks] == values, (name, seed)
     assert len(out) == rom_size, (name, seed)
     assert not any((a ^ b) & ~mask for a, b, mask in zip(rom, out, permitted)), (name, seed)
-    digits = len(f"{rom_size - 1:04x}")
-    changes = [(at, a, b) for at, (a, b) in enumerate(zip(rom, out)) if a != b]
-    patch = [f"0x{at:0{digits}x}: {a:02x} -> {b:02x}" for at, a, b in changes]
     assert result.stdout.splitlines()[:-1] == patch, (name, seed)
-    return len(changes)
+    return len(patch)
