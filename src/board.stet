@@ -103,7 +103,7 @@ pub fn Board.range_at(self, cpu_start: Size, cpu_end: Int) -> Range fails Gap {
 
   strands = @chips.filter_map(chip => chip.strand_in(cpu_start, cpu_end))
   if strands is [only] { return :straight(only.span) }
-  :woven(Weave { size: cpu_end - cpu_start, strands })
+  :woven(Frozen.of(Weave { size: cpu_end - cpu_start, strands }))
 }
 
 fn Board.first_gap(self, cpu_start: Size, cpu_end: Int) -> Int? {

@@ -170,6 +170,7 @@ fn add_words(start: u32, bytes: [u8], size: WordSize, order: ByteOrder) -> u32 {
     invariant total == merged(words, start, bytes, bytes.size, lane)
 
     proof shift_is_worth(words, subtotal, lane)
+    if subtotal == 0 { continue }  // A short range leaves most lanes empty.
     total = total +% (subtotal <<% order.shift(lane, size))
   }
 
@@ -186,6 +187,7 @@ fn xor_words(start: u32, bytes: [u8], size: WordSize, order: ByteOrder) -> u32 {
     invariant total == merged(words, start, bytes, bytes.size, lane)
 
     proof shift_is_worth(words, u32(subtotal), lane)
+    if subtotal == 0 { continue }
     total ^= u32(subtotal) <<% order.shift(lane, size)
   }
 

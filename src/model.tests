@@ -142,20 +142,25 @@ fn check_with(
 
 // Replaces each range with as many bytes from all over the ROM, as if they were on several chips.
 pub fn woven(edit rng: random.Rng, take check: Check, rom_size: Int) -> Check {
-  check.ranges = check.ranges.map(range => :woven(random_weave(edit rng, range.size(), rom_size)))
+  check.ranges = check.ranges.map(range => random_range(edit rng, range.size(), rom_size))
   if check.expected is :stored(_) {
-    check.expected = :stored(:woven(random_weave(edit rng, check.size, rom_size)))
+    check.expected = :stored(random_range(edit rng, check.size, rom_size))
   }
 
   check
+}
+
+fn random_range(edit rng: random.Rng, size: Int, rom_size: Int) -> Range {
+  :woven(Frozen.of(random_weave(edit rng, size, rom_size)))
 }
 
 fn random_weave(edit rng: random.Rng, size: Int, rom_size: Int) -> Weave {
   var strands = List<Strand>(), is_taken = List.filled(size, false)
   while is_taken.find(false) is some(first) {
     step = Step(1 << rng.below(3))
+    most = 1 + rng.below(size)
     var count = 0
-    while is_taken.get(first + count * step) == false and (count == 0 or rng.chance(0.9)) {
+    while count < most and is_taken.get(first + count * step) == false {
       is_taken[first + count * step] = true
       count += 1
     }
@@ -227,7 +232,7 @@ pub fn check_over(addresses: [Int], stored: [Int], is_crc: Bool, rom: [u8]) -> C
     formula: if is_crc { :crc(Crc { poly: 0x2f }) } else { :sum(Sum {}) },
     size: stored.size,
     ranges: addresses.map(at => straight(at, at + 1)),
-    expected: :stored(:woven(Weave { size: stored.size, strands })),
+    expected: :stored(:woven(Frozen.of(Weave { size: stored.size, strands }))),
   }
 
   suited_to(rom, check)

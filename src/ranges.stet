@@ -13,7 +13,8 @@ pub fn Strand.place_of(self, address: Size) -> Size { @first + (address - @span.
 // Each place below `size` is on one strand. Each strand is on a different chip, so none overlap.
 pub data Weave { size: Size, strands: List<Strand> }
 
-pub type Range = straight(Span) | woven(Weave)
+// A description may have millions of straight ranges, so a weave is kept out of line.
+pub type Range = straight(Span) | woven(Frozen<Weave>)
 
 pub fn Range.size(self) -> Size {
   match self {
@@ -47,12 +48,22 @@ pub inline fn Range.with_bytes(self, rom: [u8], use: fn([u8]) -> u32) -> u32 {
 fn Weave.gather(self, rom: [u8]) -> List<u8> {
   var bytes = List.filled(@size, u8(0))
   for strand in @strands {
-    for index, byte in rom[strand.span.start..strand.span.end] {
-      bytes[strand.first + index * strand.step] = byte
+    source = rom[strand.span.start..strand.span.end]
+    match strand.step {
+      1 => spread<1>(source, edit bytes[strand.first..])
+      2 => spread<2>(source, edit bytes[strand.first..])
+      else => spread<4>(source, edit bytes[strand.first..])
     }
   }
 
   bytes
+}
+
+// This can only be vectorized if its step is a constant.
+simd fn spread<step>(source: [u8], edit target: [u8]) {
+  require (source.size - 1) * step < target.size
+
+  for at, byte in source { target[at * step] = byte }
 }
 
 pub fn Range.write(self, edit rom: [u8], bytes: [u8]) {
