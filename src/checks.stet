@@ -79,12 +79,17 @@ pub fn Check.expected_value(self, rom: [u8]) -> u32 {
 
   match @expected {
     :constant(value) => value
-    :stored(range) => range.with_bytes(rom, bytes => {
-      var value = u32(0)
-      for offset, byte in bytes { value |= u32(byte) << @order.shift(offset, @size) }
-      value
-    })
+    :stored(range) => range.with_bytes(rom, bytes => @order.word_of(bytes))
   }
+}
+
+fn ByteOrder.word_of(self, bytes: [u8]) -> u32 {
+  require 1 <= bytes.size <= max_word_size
+  claim result == if self == :big { big_endian(bytes) } else { little_endian(bytes) }
+
+  var value = u32(0)
+  for offset, byte in bytes { value |= u32(byte) << @shift(offset, bytes.size) }
+  value
 }
 
 pub fn Check.computed_value(self, rom: [u8]) -> u32 {

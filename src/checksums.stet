@@ -26,7 +26,19 @@ pub proof fn only_reads_matter(check: Check, one: [u8], other: [u8]) {
 
   claim holds(check, one) == holds(check, other)
 
-  prove every range in check.ranges { bytes_of(range, one) == bytes_of(range, other) }
+  if check.expected is :stored(stored) { same_bytes(stored, one, other) }
+  prove every range in check.ranges { bytes_of(range, one) == bytes_of(range, other) } by {
+    same_bytes(range, one, other)
+  }
+}
+
+proof fn same_bytes(range: Range, one: [u8], other: [u8]) {
+  require one.size == other.size
+  require every at in 0..one.size {
+    if is_in(range, at) { one[at] == other[at] }
+  }
+
+  claim bytes_of(range, one) == bytes_of(range, other)
 }
 
 pub spec fn expected(check: Check, rom: [u8]) -> Int {
@@ -91,13 +103,15 @@ pub spec fn bytes_of(range: Range, rom: [u8]) -> [u8] {
 
 pub spec fn byte_at(strands: [Strand], rom: [u8], place: Int) -> u8 {
   last = strands.last() else return 0
-  distance = place - last.first
-  address = last.span.start + distance / last.step
-  if distance >= 0 and distance % last.step == 0 and address < last.span.end {
-    rom.get(address) else 0
-  } else {
-    byte_at(strands[..strands.size - 1], rom, place)
-  }
+  address = address_at(last, place) else return byte_at(strands[..strands.size - 1], rom, place)
+  rom.get(address) else 0
+}
+
+pub spec fn address_at(strand: Strand, place: Int) -> Int? {
+  distance = place - strand.first
+  if distance < 0 or distance % strand.step != 0 { return none }
+  address = strand.span.start + distance / strand.step
+  if address < strand.span.end { address } else { none }
 }
 
 pub type Combining = adding | xoring

@@ -50,6 +50,7 @@ pub fn ChipLine.place(self, size: Size, edit board: Board) fails Mistake {
 // For a set, `board` has the chips that have been placed, and the ROM is their files joined.
 pub fn parse(text: Str, rom_size: Size, board: Board = Board.new()) -> Description fails Mistake {
   require if board.is_set() { board.rom_size() == rom_size }
+  claim if succeeds { result.board == board }
 
   memory = Memory { rom_size, board }
   var description = Description { board }, names = Set<Text>()

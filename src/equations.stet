@@ -128,6 +128,8 @@ pub spec fn Goal.is_true_of(self, rom: [u8]) -> Bool {
 pub fn Goal.is_met(self) -> Bool { @computed == @expected }
 
 pub fn System.new(goals: [Goal], cells: [Cell], edit budget: Budget) -> System {
+  claim if succeeds { Budget.spend never failed }
+
   var system = System { cells }
   index = CellIndex.new(cells)
   for goal in goals {
@@ -161,6 +163,8 @@ const steps_per_lookup = 20
 
 // Returns the position of each cell in the range and its offset there, from the range's end back.
 fn CellIndex.cells_in(self, range: Range, edit budget: Budget) -> List<(Size, Size)> {
+  claim if succeeds { Budget.spend never failed }
+
   match range {
     :straight(span) => @cells_in_span(span, edit budget)
     :woven(weave) => {

@@ -82,7 +82,11 @@ fn run(options: Options) -> Exit fails Failure {
 
   // The ROM goes to `--out` and nowhere else, and a run can't pass without having saved it there.
   claim before io.save(path, _) { options.out is some(out) and identical(path, out.path()) }
-  claim if succeeds and result == :passes and options.out is not none { io.save returned _ }
+  claim before save_chips(_, _, path) {
+    options.out is some(out) and identical(path, out.path()) and io.exists(path) returned false
+  }
+
+  claim if succeeds and result == :passes and options.out is not none { was_saved() }
 
   deadline = Clock.monotonic() + options.time_limit
   job = load(options) catch e {
@@ -104,6 +108,8 @@ fn run(options: Options) -> Exit fails Failure {
   exit_for(outcome)
 }
 
+spec fn was_saved() -> Bool { io.save returned _ or save_chips returned _ }
+
 fn exit_for(outcome: Outcome) -> Exit {
   claim (result == :passes) == (outcome is not :unsolved(_))
   claim (result == :impossible) == (outcome is :unsolved(unsolved) and unsolved.conflicts.size > 0)
@@ -115,6 +121,28 @@ fn exit_for(outcome: Outcome) -> Exit {
 }
 
 fn load(options: Options) -> Job {
+  claim if succeeds and options.out is some(out) {
+    if result.board.is_set() {
+      io.exists(out.path()) returned false
+    } else {
+      is_no_input(out.path(), options) and is_apart_from_report(out.path())
+    }
+  }
+
+  claim before load_rom(given) { identical(given, options) }
+  claim before load_set(given, text, lines) {
+    identical(given, options)
+      and (any io.read_text(path) returned read {
+        identical(path, options.checks.path()) and read == text
+      })
+      and any description.chip_lines(parsed) returned found { parsed == text and found == lines }
+  }
+
+  claim if succeeds {
+    (any load_rom(_) returned job { job == result })
+      or any load_set(_, _, _) returned job { job == result }
+  }
+
   if is_folder(options.rom) {
     text = io.read_text(options.checks.path())
     lines = description.chip_lines(text)
@@ -131,6 +159,7 @@ fn not_a_folder(file: cli.File) -> Failure {
 }
 
 fn load_rom(options: Options) -> Job {
+  claim if succeeds { not result.board.is_set() }
   claim if succeeds and options.out is some(out) { is_no_input(out.path(), options) }
   claim if succeeds and options.out is some(out) { is_apart_from_report(out.path()) }
   claim if succeeds {
@@ -190,13 +219,35 @@ spec fn is_loaded_from(job: Job, described: Description, original_file: cli.File
 }
 
 fn load_set(options: Options, text: Str, lines: [ChipLine]) -> Job {
+  claim if succeeds and options.out is some(out) { io.exists(out.path()) returned false }
+
+  // All that was read from the description and the two folders reaches the job.
+  claim if succeeds {
+    result.board.chips.size == lines.size
+      and (every at, line in lines { result.board.chips[at].socket == line.socket })
+      and any description.parse(parsed, _, _) returned described {
+        parsed == text and result.obeys(described)
+      }
+  }
+
+  claim if succeeds { is_joined_from(options.rom, result.board, result.rom) }
+  claim if succeeds {
+    if options.original is some(folder) {
+      result.original is some(original) and is_joined_from(folder, result.board, original)
+    } else {
+      result.original is none
+    }
+  }
+
   if options.out is some(out) and io.exists(out.path()) { fail bad_input("--out already exists") }
   if options.original is some(folder) and not is_folder(folder) { fail not_a_folder(folder) }
 
   var rom = List<u8>(), board = Board.new()
   for line in lines {
+    invariant is_joined_from(options.rom, board, rom)
+
     name = line.socket.name
-    bytes = io.read(chip_path(options.rom, name))
+    bytes = read_chip(options.rom, name)
     if bytes.is_empty() { fail bad_input("{name} is empty") }
     line.place(bytes.size, edit board)
     rom.append(bytes)
@@ -207,11 +258,23 @@ fn load_set(options: Options, text: Str, lines: [ChipLine]) -> Job {
   Job.new(rom, read_originals(folder, board), described)
 }
 
+spec fn is_joined_from(folder: cli.File, board: Board, rom: [u8]) -> Bool {
+  rom.size == board.rom_size() and every chip in board.chips {
+    any read_chip(source, name) returned bytes {
+      identical(source, folder)
+        and name == chip.socket.name
+        and bytes == rom[chip.span.start..chip.span.end]
+    }
+  }
+}
+
 fn read_originals(folder: cli.File, board: Board) -> List<u8> {
+  claim if succeeds { is_joined_from(folder, board, result) }
+
   var original = List<u8>()
   for chip in board.chips {
     name = chip.socket.name
-    bytes = io.read(chip_path(folder, name))
+    bytes = read_chip(folder, name)
     if bytes.size != chip.span.size() {
       fail bad_input("{name}'s size is {chip.span.size()}, but the original's is {bytes.size}")
     }
@@ -222,7 +285,7 @@ fn read_originals(folder: cli.File, board: Board) -> List<u8> {
   original
 }
 
-fn chip_path(folder: cli.File, name: Str) -> Path { "{folder.path()}/{name}" }
+fn read_chip(folder: cli.File, name: Str) -> List<u8> { io.read("{folder.path()}/{name}") }
 
 spec fn is_no_input(path: Path, options: Options) -> Bool {
   is_apart(path, options.rom)
@@ -254,15 +317,12 @@ fn deliver(job: Job, outcome: Outcome, out: Path?) {
   }
 
   // The ROM that's saved is the one that's reported, and it's saved whenever that was asked for.
-  claim before io.save(_, saved) {
-    if outcome is :balanced(rom) {
-      saved == rom
-    } else {
-      outcome is :already_passes and saved == job.rom
-    }
+  claim before io.save(_, saved) { is_reported(saved, job, outcome) }
+  claim before save_chips(board, saved, _) {
+    board == job.board and is_reported(saved, job, outcome)
   }
 
-  claim before io.write_stdout(_) { out is none or outcome is :unsolved(_) or io.save returned _ }
+  claim before io.write_stdout(_) { out is none or outcome is :unsolved(_) or was_saved() }
 
   if out is some(path) {
     match outcome {
@@ -273,6 +333,14 @@ fn deliver(job: Job, outcome: Outcome, out: Path?) {
   }
 
   io.write_stdout(report.text(job, outcome))
+}
+
+spec fn is_reported(saved: [u8], job: Job, outcome: Outcome) -> Bool {
+  if outcome is :balanced(rom) {
+    saved == rom
+  } else {
+    outcome is :already_passes and saved == job.rom
+  }
 }
 
 fn save(job: Job, rom: [u8], path: Path) {

@@ -16,6 +16,28 @@ pub data Weave { size: Size, strands: List<Strand> }
 // A description may have millions of straight ranges, so a weave is kept out of line.
 pub type Range = straight(Span) | woven(Frozen<Weave>)
 
+pub fn Range.new(take weave: Weave) -> Range {
+  claim result.size() == old weave.size
+  claim every address: Size {
+    checksums.is_in(result, address)
+      == any strand in old weave.strands { strand.span.start <= address < strand.span.end }
+  }
+
+  claim every rom: List<u8> {
+    every place, byte in checksums.bytes_of(result, rom) {
+      byte == checksums.byte_at(old weave.strands, rom, place)
+    }
+  }
+
+  if weave.strands is [Strand { span, first: 0, step }]
+      and span.size() == weave.size
+      and (step == 1 or weave.size == 1) {
+    return :straight(span)
+  }
+
+  :woven(Frozen.of(weave))
+}
+
 pub fn Range.size(self) -> Size {
   match self {
     :straight(span) => span.size()
@@ -25,6 +47,11 @@ pub fn Range.size(self) -> Size {
 
 // Returns the bytes that are in these ranges, for when their order doesn't matter.
 pub fn spans_of(ranges: [Range]) -> List<Span> {
+  claim every address: Size {
+    (any span in result { span.start <= address < span.end })
+      == any range in ranges { checksums.is_in(range, address) }
+  }
+
   var spans = List<Span>()
   spans.reserve(ranges.size)
   for range in ranges {
@@ -46,8 +73,13 @@ pub inline fn Range.with_bytes(self, rom: [u8], use: fn([u8]) -> u32) -> u32 {
 }
 
 fn Weave.gather(self, rom: [u8]) -> List<u8> {
+  claim result.size == @size
+  claim every place, byte in result { byte == checksums.byte_at(@strands, rom, place) }
+
   var bytes = List.filled(@size, u8(0))
-  for strand in @strands {
+  for done, strand in @strands {
+    invariant every place, byte in bytes { byte == checksums.byte_at(@strands[..done], rom, place) }
+
     source = rom[strand.span.start..strand.span.end]
     match strand.step {
       1 => spread<1>(source, edit bytes[strand.first..])
@@ -62,6 +94,10 @@ fn Weave.gather(self, rom: [u8]) -> List<u8> {
 // This can only be vectorized if its step is a constant.
 simd fn spread<step>(source: [u8], edit target: [u8]) {
   require (source.size - 1) * step < target.size
+  claim every place, byte in target {
+    is_copied = place % step == 0 and place / step < source.size
+    byte == if is_copied { source[place / step] } else { (old target)[place] }
+  }
 
   for at, byte in source { target[at * step] = byte }
 }
