@@ -211,6 +211,15 @@ type Absent { reason: Text }
 
 // `first` and `last` are offsets if a chip is named, and otherwise addresses.
 fn Memory.find(self, name: Str?, first: Size, last: Int) -> Range fails Absent {
+  claim if succeeds and name is some(wanted) {
+    result is :straight(span) and any chip in @board.chips {
+      chip.socket.name == wanted
+        and span.start - chip.span.start == first
+        and span.size() == last - first + 1
+        and span.end <= chip.span.end
+    }
+  }
+
   if name is some(wanted) {
     chip = @board.chips.first_where(chip => chip.socket.name == wanted)
       else fail Absent { reason: "names '{wanted}', which no chip line gives" }

@@ -116,6 +116,17 @@ fn kept_line(spans: [Span], job: Job) -> Text {
 
 // In a set, the span has to be within one chip.
 fn span_text(span: Span, board: Board, rom_size: Size) -> Text {
+  claim if span.size() == 1 and not board.is_set() {
+    result == "0x{span.start.hex((rom_size - 1).hex(4).size)}"
+  }
+
+  claim every chip in board.chips {
+    if span.size() == 1 and chip.span.has(span.start) {
+      digits = (chip.span.size() - 1).hex(4).size
+      result == "{chip.socket.name}:0x{(span.start - chip.span.start).hex(digits)}"
+    }
+  }
+
   chip = board.chip_holding(span.start) else return offsets_text(span, rom_size)
   offsets = Span { start: span.start - chip.span.start, end: span.end - chip.span.start }
   "{chip.socket.name}:{offsets_text(offsets, chip.span.size())}"
