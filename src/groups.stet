@@ -302,15 +302,18 @@ pub fn Group.cells(
   }
 
   var cells = List<Cell>(), is_placed = List.filled(@runs.size, false)
-  for stretch in @search_order(@stretches(job.board), run_limit, variation, edit budget) {
+  stretches = @stretches(job.board)
+  for next in @search_order(stretches, run_limit, variation, edit budget) {
     invariant every at, run in @runs {
       if is_placed[at] {
         has_cells(cells, run.span.start, min(run.span.end, run.span.start + run_limit))
       }
     }
 
+    stretch = stretches[next]
     cells.append(@cells_in(stretch, job, run_limit))
-    for index in stretch.runs { is_placed[index] = true }
+    is_placed[stretch.first] = true
+    for index in stretch.others { is_placed[index] = true }
   }
 
   if is_placed.has(false) { panic("a run of spare bytes was left out of the search") }
@@ -327,17 +330,17 @@ fn Group.cells_in(self, stretch: Stretch, job: Job, run_limit: Int) -> List<Cell
   proved require @is_whole(job.permitted)
   claim every cell in result { is_spare_byte(cell, job.rom, job.permitted) }
   claim every at, run in @runs {
-    if stretch.runs.has(at) {
+    if at == stretch.first or stretch.others.has(at) {
       has_cells(result, run.span.start, min(run.span.end, run.span.start + run_limit))
     }
   }
 
   var cells = List<Cell>()
-  for index in stretch.runs { @runs[index].add_cells(edit cells, job, run_limit) }
-  if stretch.runs.size > 1 {
-    cells.sort_by_int(cell => job.board.cpu_address_of(cell.address))
-  }
+  @runs[stretch.first].add_cells(edit cells, job, run_limit)
+  if stretch.others.is_empty() { return cells }
 
+  for index in stretch.others { @runs[index].add_cells(edit cells, job, run_limit) }
+  cells.sort_by_int(cell => job.board.cpu_address_of(cell.address))
   cells
 }
 
@@ -354,11 +357,12 @@ fn Run.add_cells(self, edit cells: List<Cell>, job: Job, run_limit: Int) {
 
 // The positions of runs that would be one, if they weren't split between chips. A sum of words is
 // hard to meet unless the bytes of each word are searched together.
-data Stretch { runs: List<Size> }
+// Most have only `first`, and then allocate nothing.
+data Stretch { first: Size, others: List<Size> = [] }
 
 fn Group.stretches(self, board: Board) -> List<Stretch> {
   positions = List.filled_by(@runs.size, index => Size(index))
-  if not board.is_set() { return positions.map(index => Stretch { runs: [index] }) }
+  if not board.is_set() { return positions.map(index => Stretch { first: index }) }
 
   // For each mask and list of goals, this has the latest stretch, and its last CPU address.
   var latest = Map<(u8, List<Size>), (Size, Int)>(), stretches = List<Stretch>()
@@ -366,11 +370,11 @@ fn Group.stretches(self, board: Board) -> List<Stretch> {
     Run { span, mask, goals } = @runs[index]
     (first, last) = (board.cpu_address_of(span.start), board.cpu_address_of(span.end - 1))
     if latest.get((mask, goals)) is some((at, reach)) and first <= reach + 1 {
-      stretches[at].runs.push(index)
+      stretches[at].others.push(index)
       latest[(mask, goals)] = (at, max(reach, last))
     } else {
       latest[(mask, goals)] = (stretches.size, last)
-      stretches.push(Stretch { runs: [index] })
+      stretches.push(Stretch { first: index })
     }
   }
 
@@ -387,33 +391,32 @@ fn Group.search_order(
   run_limit: Int,
   variation: Int,
   edit budget: Budget,
-) -> List<Stretch> {
+) -> List<Size> {
   var rng = random.new(variation)
   sizes = stretches.map(stretch => {
     blur = if variation == 0 { 1 } else { 1 << rng.below(4) }
-    byte_count = stretch.runs.sum(at => min(@runs[at].span.size(), run_limit))
-    blur * @first_run(stretch).mask.count_ones() * byte_count
+    run = @runs[stretch.first]
+    other_bytes = stretch.others.sum(at => min(@runs[at].span.size(), run_limit))
+    blur * run.mask.count_ones() * (min(run.span.size(), run_limit) + other_bytes)
   })
 
   var by_goal = List.filled(@goals.size, List<Size>()), left = List.filled(@goals.size, 0)
   for index, stretch in stretches {
-    for goal in @first_run(stretch).goals {
+    for goal in @runs[stretch.first].goals {
       by_goal[goal].push(index)
       left[goal] += sizes[index]
     }
   }
 
-  var order = List<Stretch>(), is_placed = List.filled(stretches.size, false)
+  var order = List<Size>(), is_placed = List.filled(stretches.size, false)
   while left.find_min_by(size => (size == 0, size)) is some(next) and left[next] > 0 {
     budget.spend(left.size)
     for index in by_goal[next].filter(at => not is_placed[at]).sorted_by(at => sizes[at]) {
-      order.push(stretches[index])
+      order.push(index)
       is_placed[index] = true
-      for goal in @first_run(stretches[index]).goals { left[goal] -= sizes[index] }
+      for goal in @runs[stretches[index].first].goals { left[goal] -= sizes[index] }
     }
   }
 
   order
 }
-
-fn Group.first_run(self, stretch: Stretch) -> read Run { @runs[stretch.runs[0]] }

@@ -48,7 +48,7 @@ spec fn patch_lines(before: [u8], after: [u8], board: Board, end: Int) -> [u8] {
   at = end - 1
   earlier = patch_lines(before, after, board, at)
   if before[at] == after[at] { return earlier }
-  place = span_text(Span { start: at, end }, board, before.size)
+  place = span_text(Span { start: at, end }, board, (before.size - 1).hex(4).size)
   earlier + "{place}: {before[at].hex(2)} -> {after[at].hex(2)}\n".bytes
 }
 
@@ -56,18 +56,21 @@ fn patch_text(before: [u8], after: [u8], board: Board) -> Text {
   proved require before.size == after.size
   claim result == patch(before, after, board)
 
+  digits = address_digits(before.size)
   var lines = "", count = 0
   for address, byte in after {
     invariant lines == patch_lines(before, after, board, address)
 
     if byte == before[address] { continue }
-    place = span_text(Span { start: address, end: address + 1 }, board, before.size)
+    place = span_text(Span { start: address, end: address + 1 }, board, digits)
     lines.add("{place}: {before[address].hex(2)} -> {byte.hex(2)}\n")
     count += 1
   }
 
   "{lines}balanced: every check passes with {count.with_noun("byte", "bytes")} changed\n"
 }
+
+fn address_digits(file_size: Size) -> Size { (file_size - 1).hex(4).size }
 
 fn burn_line(job: Job, rom: [u8]) -> Text {
   original = job.original else return ""
@@ -110,15 +113,14 @@ fn timed_out_line(names: [Text]) -> Text {
 
 fn kept_line(spans: [Span], job: Job) -> Text {
   if spans.is_empty() { return "" }
-  ranges = spans.map(span => span_text(span, job.board, job.rom.size))
+  digits = address_digits(job.rom.size)
+  ranges = spans.map(span => span_text(span, job.board, digits))
   "kept: these spare bytes differ from --original: {ranges.join(" ")}\n"
 }
 
-// In a set, the span has to be within one chip.
-fn span_text(span: Span, board: Board, rom_size: Size) -> Text {
-  claim if span.size() == 1 and not board.is_set() {
-    result == "0x{span.start.hex((rom_size - 1).hex(4).size)}"
-  }
+// In a set, the span has to be within one chip, whose own size sets the digits.
+fn span_text(span: Span, board: Board, rom_digits: Size) -> Text {
+  claim if span.size() == 1 and not board.is_set() { result == "0x{span.start.hex(rom_digits)}" }
 
   claim every chip in board.chips {
     if span.size() == 1 and chip.span.has(span.start) {
@@ -127,13 +129,12 @@ fn span_text(span: Span, board: Board, rom_size: Size) -> Text {
     }
   }
 
-  chip = board.chip_holding(span.start) else return offsets_text(span, rom_size)
+  chip = board.chip_holding(span.start) else return range_text(span, rom_digits)
   offsets = Span { start: span.start - chip.span.start, end: span.end - chip.span.start }
-  "{chip.socket.name}:{offsets_text(offsets, chip.span.size())}"
+  "{chip.socket.name}:{range_text(offsets, address_digits(chip.span.size()))}"
 }
 
-fn offsets_text(span: Span, file_size: Size) -> Text {
-  digits = (file_size - 1).hex(4).size
+fn range_text(span: Span, digits: Size) -> Text {
   first = "0x{span.start.hex(digits)}"
   if span.end - span.start == 1 { first } else { "{first}-0x{(span.end - 1).hex(digits)}" }
 }
