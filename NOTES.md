@@ -1,7 +1,7 @@
 # Notes
 
 ## Open questions
-None.
+- Should a chip's file be allowed to be a symbolic link out of its folder, as from `patched/u7.bin` to `../factory/u7.bin`? It's refused with exit 2 for now, since following it would let the program read files that its command line doesn't name.
 
 ## Rules that must always hold
 1. No bit changes unless I marked it as spare. A stored value too changes only if it's spare.

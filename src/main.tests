@@ -644,3 +644,33 @@ test "burning the named chips gives a set that passes, and keeps the patch" (see
     for at, mask in masks { expect (memory[at] ^ patched[at]) & ~mask == 0 }
   })
 }
+
+test "the set in README.md" with scenarios {
+  checks = """
+    chip even.bin  at 0x8000 step 2
+    chip odd.bin   at 0x8001 step 2
+    chip sound.bin at 0xf000
+    check program sum16 over 0x8000-0x803d 0xf000-0xf00f at 0x803e words
+    check odd     sum8  over odd.bin:0x00-0x1d at odd.bin:0x1e
+    spare 0x803e-0x803f odd.bin:0x1e
+    """
+
+  stdout = """
+    even.bin:0x001f: 20 -> ae
+    odd.bin:0x001e: 20 -> 15
+    odd.bin:0x001f: 20 -> b2
+    balanced: every check passes with 3 bytes changed
+    burn: even.bin odd.bin
+
+    """
+
+  with_checks(checks, () => {
+    for (folder, balls) in [("factory", 3), ("patched", 5)] {
+      write_file("{folder}/even.bin", "CMTALY  AL".pad_end(32))
+      write_file("{folder}/odd.bin", "OE LE:{balls}BLS".pad_end(32))
+      write_file("{folder}/sound.bin", "CHIMES".pad_end(16))
+    }
+
+    expect run_command("patched checks --original factory -o balanced") == CommandResult { stdout }
+  })
+}
