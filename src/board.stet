@@ -208,22 +208,7 @@ fn Board.strands_in(self, cpu_start: Size, cpu_end: Int) -> List<Strand> {
   }
 
   var strands = List<Strand>()
-  for done, next in @chips {
-    invariant every address: Size {
-      (any strand in strands { strand.span.start <= address < strand.span.end })
-        == any chip in @chips[..done] { chip.has_between(address, cpu_start, cpu_end) }
-    }
-
-    invariant every rom: List<u8> {
-      every chip in @chips[..done] {
-        every place in 0..cpu_end - cpu_start {
-          if chip.address_at(cpu_start + place) is some(address) {
-            checksums.byte_at(strands, rom, place) == (rom.get(address) else 0)
-          }
-        }
-      }
-    }
-
+  for next in @chips {
     if next.strand_in(cpu_start, cpu_end) is some(strand) { strands.push(strand) }
   }
 

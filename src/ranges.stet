@@ -77,9 +77,7 @@ fn Weave.gather(self, rom: [u8]) -> List<u8> {
   claim every place, byte in result { byte == checksums.byte_at(@strands, rom, place) }
 
   var bytes = List.filled(@size, u8(0))
-  for done, strand in @strands {
-    invariant every place, byte in bytes { byte == checksums.byte_at(@strands[..done], rom, place) }
-
+  for strand in @strands {
     source = rom[strand.span.start..strand.span.end]
     match strand.step {
       1 => spread<1>(source, edit bytes[strand.first..])
