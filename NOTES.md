@@ -1,7 +1,8 @@
 # Notes
 
 ## Open questions
-- Should a chip's file be allowed to be a symbolic link out of its folder, as from `patched/u7.bin` to `../factory/u7.bin`? It's refused with exit 2 for now, since following it would let the program read files that its command line doesn't name.
+- Should `--replace` be able to replace a folder that is or holds one of the run's inputs, as in `--original balanced -o balanced --replace`? The ticket says that whatever was in the old folder is gone, but rule 6 says that inputs never change. Rule 6 wins for now, and the run is refused with exit 2.
+- Should one ROM with `--replace` and no `--out` be accepted? The ticket says both that the option needs `--out`, and that it changes nothing for one ROM. It's refused for now, as it is for a set.
 
 ## Rules that must always hold
 1. No bit changes unless I marked it as spare. A stored value too changes only if it's spare.
@@ -15,11 +16,16 @@
 9. A set's `--out` folder appears whole or not at all, even after a crash or a full disk. Its chips, put at their addresses, pass every check together.
 10. A byte is the same byte by its CPU address and by its chip's name and offset. Rules 1 and 2 hold whichever form a line uses.
 11. Replacing just the chips that `burn` names turns the original set into the one that passed.
+12. After exit 0, a set's `--out` folder holds exactly the set that passed, with nothing left from an earlier run.
+13. A run that finds no patch never costs me my last good set.
 
 ## Other rules
 - If the ROM already passes, `--out` gets an exact copy. If no patch is found, a file that's already there is left as it was.
 - For one ROM, an `--out` that is standard output is refused before the inputs are read. That includes `-o /dev/null >/dev/null`, and `-o /dev/tty` whenever standard output is a terminal.
-- A set's `--out` already exists if anything has its name, even an empty folder, a broken link, an input or standard output. If the name is taken during the search, what's there is left alone, and the exit code is 4.
+- Without `--replace`, a set's `--out` already exists if anything has its name, even an empty folder, a broken link, an input or standard output. If the name is taken during the search, what's there is left alone, and the exit code is 4.
+- With `--replace`, a link to a folder isn't a folder, even with a slash after its name. A folder that takes the name during the search is replaced too. Anything else that does is left alone, and the exit code is 4.
+- `--replace` removes the links in the old folder, and not what they lead to. A file there that standard output is redirected to goes with the rest. The new folder gets the old one's permissions.
+- A chip's file that links out of its folder is refused with exit 2.
 - When two chips share an address or a name, the mistake is on the later `chip` line.
 - The masks of overlapping `spare` lines add up. A byte that a check's ranges list twice is read twice.
 - A description with no checks is refused, since any ROM would pass it. So are a repeated name, a range that ends in part of a word, and an original of another size.
