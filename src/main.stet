@@ -18,9 +18,10 @@ data Options {
   rom: cli.File,              // the patched ROM, or the folder that has a set's chips
   checks: cli.File,           // the description of its checks and spare bytes
   out: cli.File?,             // write the balanced ROM here, or a set to this new folder
+  replace: Bool,              // let a set replace the --out folder, and all that's in it
   original: cli.File?,        // the unpatched ROM or set: every byte that differs from it is kept
   time_limit: Duration = 5s,  // give up the search after this long
-}
+} where not replace or out is not none, "--replace needs --out"
 
 Options is cli.Cli { rom as "ROM", checks as "CHECKS", out as "-o --out" }
 
@@ -65,7 +66,7 @@ fn run(options: Options) -> Exit fails Failure {
   // All that's printed is the report on a sound outcome, for the job that was loaded.
   claim if succeeds {
     any load(_) returned job {
-      any deliver(delivered, outcome, _) returned _ {
+      any deliver(delivered, outcome, _, _) returned _ {
         delivered == job
           and outcome.is_sound(job)
           and outcome.has_grounds(job)
@@ -82,8 +83,11 @@ fn run(options: Options) -> Exit fails Failure {
 
   // The ROM goes to `--out` and nowhere else, and a run can't pass without having saved it there.
   claim before io.save(path, _) { options.out is some(out) and identical(path, out.path()) }
-  claim before save_chips(_, _, path) {
-    options.out is some(out) and identical(path, out.path()) and io.exists(path) returned false
+  claim before save_chips(_, _, path, may_replace) {
+    options.out is some(out)
+      and identical(path, out.path())
+      and may_replace == options.replace
+      and (options.replace or io.exists(path) returned false)
   }
 
   claim if succeeds and result == :passes and options.out is not none { was_saved() }
@@ -101,7 +105,7 @@ fn run(options: Options) -> Exit fails Failure {
   }
 
   outcome = balance.balance(job, deadline)
-  deliver(job, outcome, options.out?.path()) catch io.Error(e) {
+  deliver(job, outcome, options.out?.path(), options.replace) catch io.Error(e) {
     fail Failure { exit: :write_failed, message: "{e}" }
   }
 
@@ -123,7 +127,7 @@ fn exit_for(outcome: Outcome) -> Exit {
 fn load(options: Options) -> Job {
   claim if succeeds and options.out is some(out) {
     if result.board.is_set() {
-      io.exists(out.path()) returned false
+      options.replace or io.exists(out.path()) returned false
     } else {
       is_no_input(out.path(), options) and is_apart_from_report(out.path())
     }
@@ -189,9 +193,7 @@ fn load_rom(options: Options) -> Job {
 
   if options.out is some(out) {
     if is_standard_output(out.path()) { fail bad_input("--out is standard output") }
-    for input in [options.rom, options.checks, options.original else options.rom] {
-      if io.is_same_file(out.path(), input.path()) { fail bad_input("--out is one of the inputs") }
-    }
+    refuse_if_input(out.path(), options)
   }
 
   rom = io.read(options.rom.path())
@@ -208,6 +210,12 @@ fn load_rom(options: Options) -> Job {
   Job.new(rom, original, described)
 }
 
+fn refuse_if_input(out: Path, options: Options) {
+  for input in [options.rom, options.checks, options.original else options.rom] {
+    if io.is_same_file(out, input.path()) { fail bad_input("--out is one of the inputs") }
+  }
+}
+
 spec fn is_loaded_from(job: Job, described: Description, original_file: cli.File?) -> Bool {
   if original_file is some(file) {
     any io.read(path) returned original {
@@ -219,7 +227,9 @@ spec fn is_loaded_from(job: Job, described: Description, original_file: cli.File
 }
 
 fn load_set(options: Options, text: Str, lines: [ChipLine]) -> Job {
-  claim if succeeds and options.out is some(out) { io.exists(out.path()) returned false }
+  claim if succeeds and options.out is some(out) {
+    options.replace or io.exists(out.path()) returned false
+  }
 
   // All that was read from the description and the two folders reaches the job.
   claim if succeeds {
@@ -239,7 +249,11 @@ fn load_set(options: Options, text: Str, lines: [ChipLine]) -> Job {
     }
   }
 
-  if options.out is some(out) and io.exists(out.path()) { fail bad_input("--out already exists") }
+  if options.out is some(out) and io.exists(out.path()) {
+    if not options.replace { fail bad_input("--out already exists") }
+    check_replaceable(out.path(), options, lines)
+  }
+
   if options.original is some(folder) and not is_folder(folder) { fail not_a_folder(folder) }
 
   var rom = List<u8>(), board = Board.new()
@@ -256,6 +270,26 @@ fn load_set(options: Options, text: Str, lines: [ChipLine]) -> Job {
   described = description.parse(text, rom.size, board)
   folder = options.original else return Job.new(rom, none, described)
   Job.new(rom, read_originals(folder, board), described)
+}
+
+// All that's in `out` will be removed, so no input may be there.
+fn check_replaceable(out: Path, options: Options, lines: [ChipLine]) {
+  if io.stat_no_follow(out)?.kind != :folder { fail bad_input("--out isn't a folder") }
+  refuse_if_input(out, options)
+  refuse_if_within(options.checks.path(), out)
+  refuse_chips_within(options.rom, lines, out)
+  if options.original is some(folder) and is_folder(folder) {
+    refuse_chips_within(folder, lines, out)
+  }
+}
+
+// Each chip is asked about, since it may be a link into `out` from a folder that's outside it.
+fn refuse_chips_within(folder: cli.File, lines: [ChipLine], out: Path) {
+  for line in lines { refuse_if_within(chip_path(folder, line.socket.name), out) }
+}
+
+fn refuse_if_within(input: Path, out: Path) {
+  if io.is_within(input, out) { fail bad_input("--out holds one of the inputs") }
 }
 
 spec fn is_joined_from(folder: cli.File, board: Board, rom: [u8]) -> Bool {
@@ -285,7 +319,9 @@ fn read_originals(folder: cli.File, board: Board) -> List<u8> {
   original
 }
 
-fn read_chip(folder: cli.File, name: Str) -> List<u8> { io.read("{folder.path()}/{name}") }
+fn read_chip(folder: cli.File, name: Str) -> List<u8> { io.read(chip_path(folder, name)) }
+
+fn chip_path(folder: cli.File, name: Str) -> Path { "{folder.path()}/{name}" }
 
 spec fn is_no_input(path: Path, options: Options) -> Bool {
   is_apart(path, options.rom)
@@ -310,7 +346,7 @@ fn is_standard_output(path: Path) -> Bool {
 }
 
 // The ROM is saved first, so that nothing is reported as balanced if it couldn't be written.
-fn deliver(job: Job, outcome: Outcome, out: Path?) {
+fn deliver(job: Job, outcome: Outcome, out: Path?, may_replace: Bool) {
   proved require outcome.is_sound(job)
   claim if succeeds {
     io.printed() is some(printed) and report.tells(printed, job, outcome)
@@ -318,7 +354,7 @@ fn deliver(job: Job, outcome: Outcome, out: Path?) {
 
   // The ROM that's saved is the one that's reported, and it's saved whenever that was asked for.
   claim before io.save(_, saved) { is_reported(saved, job, outcome) }
-  claim before save_chips(board, saved, _) {
+  claim before save_chips(board, saved, _, _) {
     board == job.board and is_reported(saved, job, outcome)
   }
 
@@ -326,8 +362,8 @@ fn deliver(job: Job, outcome: Outcome, out: Path?) {
 
   if out is some(path) {
     match outcome {
-      :already_passes => save(job, job.rom, path)
-      :balanced(rom) => save(job, rom, path)
+      :already_passes => save(job, job.rom, path, may_replace)
+      :balanced(rom) => save(job, rom, path, may_replace)
       :unsolved(_) => {}
     }
   }
@@ -343,14 +379,19 @@ spec fn is_reported(saved: [u8], job: Job, outcome: Outcome) -> Bool {
   }
 }
 
-fn save(job: Job, rom: [u8], path: Path) {
+fn save(job: Job, rom: [u8], path: Path, may_replace: Bool) {
   proved require job.accepts(rom)
 
-  if job.board.is_set() { save_chips(job.board, rom, path) } else { io.save(path, rom) }
+  if job.board.is_set() {
+    save_chips(job.board, rom, path, may_replace)
+  } else {
+    io.save(path, rom)
+  }
 }
 
 // The folder is filled under another name, and then renamed, so it appears whole or not at all.
-fn save_chips(board: Board, rom: [u8], folder: Path) {
+// An old folder is swapped with it, and only then removed.
+fn save_chips(board: Board, rom: [u8], folder: Path, may_replace: Bool) {
   claim before file_trees.save_tree_with(path, _, _) { identical(path, folder) }
   claim before add_chips(_, added, source) { added == board and source == rom }
   claim if succeeds { file_trees.save_tree_with returned _ }
@@ -359,6 +400,7 @@ fn save_chips(board: Board, rom: [u8], folder: Path) {
     max_total_bytes: rom.size,
     max_entries: board.chips.size,
     mode: 0o666,
+    replace_target: may_replace,
   }
 
   file_trees.save_tree_with(
