@@ -1,5 +1,6 @@
 // The command: reads the files, balances the ROM, and prints or saves the result.
 import cli
+import file_details
 import file_trees
 import io
 import system
@@ -286,10 +287,30 @@ fn check_replaceable(out: Path, options: Options, lines: [ChipLine]) {
 // Each chip is asked about, since it may be a link into `out` from a folder that's outside it.
 fn refuse_chips_within(folder: cli.File, lines: [ChipLine], out: Path) {
   for line in lines { refuse_if_within(chip_path(folder, line.socket.name), out) }
+
+  // A chip's link may also lead into `out` and then back, by another link that's there.
+  if io.is_within(out, folder.path())
+      and lines.any(line => is_link(chip_path(folder, line.socket.name)))
+      and io.walk(out, _ => true).any(entry => entry.stat.kind == :link) {
+    fail bad_input("--out holds a link that one of the inputs may lead through")
+  }
 }
 
+fn is_link(path: Path) -> Bool { io.stat_no_follow(path)?.kind == :link }
+
 fn refuse_if_within(input: Path, out: Path) {
-  if io.is_within(input, out) { fail bad_input("--out holds one of the inputs") }
+  is_within = io.is_within(input, out) catch e {
+    if is_nameless(input) { return }
+    fail e
+  }
+
+  if is_within { fail bad_input("--out holds one of the inputs") }
+}
+
+// /dev/fd/N may be a shell's pipe, or a file that's been removed. Neither has a path to compare.
+fn is_nameless(input: Path) -> Bool {
+  file_details.metadata(input, follow: true) is some(file)
+    and (file.kind == :pipe or file.links == 0)
 }
 
 spec fn is_joined_from(folder: cli.File, board: Board, rom: [u8]) -> Bool {

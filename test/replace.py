@@ -1,0 +1,94 @@
+#!/usr/bin/env python3
+"""Tries --replace on a real disk, with links, pipes and devices."""
+import os
+import subprocess
+import tempfile
+from pathlib import Path
+
+CHECKS = "chip u6 at 0\ncheck program sum8 over 0-1 at 2\nspare 2\n"
+TOP = os.getcwd()
+NO_FOLDER = "--out isn't a folder"
+HOLDS = "--out holds one of the inputs"
+
+
+def shell(command):
+    return subprocess.run(["bash", "-ec", command], capture_output=True, text=True, timeout=60)
+
+
+def start(setup):
+    """Makes a patched set and an old one in a new working folder, and then runs `setup`."""
+    os.chdir(tempfile.mkdtemp(dir=TOP))
+    Path("checks").write_text(CHECKS)
+    made = shell(f"mkdir patched out; printf 12. > patched/u6; printf 01a > out/u6; {setup}")
+    assert made.returncode == 0, made
+
+
+def tree(top="."):
+    """Returns each link's target and each file's bytes, by its path. Anything else has None."""
+    found = {}
+    for folder, folders, files in os.walk(top):
+        for path in (Path(folder, name) for name in folders + files):
+            if path.is_symlink():
+                found[str(path)] = os.readlink(path)
+            else:
+                found[str(path)] = path.read_bytes() if path.is_file() else None
+    return found
+
+
+def run(out, inputs):
+    return shell(f'"$PROGRAM" -o {out} --replace {inputs}')
+
+
+def check_refused(setup, message, out="out", inputs="patched checks"):
+    start(setup)
+    before = tree()
+    result = run(out, inputs)
+    assert (result.returncode, result.stdout) == (2, ""), (setup, result)
+    assert result.stderr.endswith(f"rombalance: {message}\n"), (setup, result)
+    assert tree() == before, setup
+
+
+def check_replaced(setup, out="out", inputs="patched checks"):
+    start(setup)
+    others = {path: held for path, held in tree().items() if not path.startswith(f"{out}/")}
+    result = run(out, inputs)
+    assert (result.returncode, result.stderr) == (0, ""), (setup, result)
+    assert tree() == others | {f"{out}/u6": b"12c"}, setup
+
+
+# Only a folder is replaced.
+for name in ("link", "link/", "broken", "broken/", "fifo", "/dev/null", "/dev/stdout"):
+    check_refused("ln -s out link; ln -s nowhere broken; mkfifo fifo", NO_FOLDER, name)
+
+# Whatever was in it goes, but not what its links lead to.
+check_replaced("rm out/u6")
+check_replaced("mkdir -p out/a/b; touch out/.hidden out/a/b/c; mkfifo out/fifo")
+check_replaced("ln -s ../patched out/source; ln -sf ../patched/u6 out/u6; ln checks out/checks")
+check_replaced("chmod 700 out")
+assert os.stat("out").st_mode & 0o777 == 0o700
+
+# No input goes with it, by whatever name it's given.
+check_refused("ln -s out link", "--out is one of the inputs", inputs="link checks")
+check_refused("ln -s . here", "--out is one of the inputs", "here/patched")
+check_refused("mv checks out; ln -s out/checks checks", HOLDS)
+check_refused("mv checks out", HOLDS, inputs="patched /dev/stdin < out/checks")
+check_refused("", HOLDS, ".")
+
+# The folder may lie inside an input's folder, unless a chip is reached through it.
+NESTED = "mv out patched; cp -r patched other; mv patched/u6 patched/real"
+THROUGH = "--out holds a link that one of the inputs may lead through"
+check_replaced(f"{NESTED}; ln -s real patched/u6", "patched/out")
+for inputs in ("patched checks", "other checks --original patched"):
+    linked = f"{NESTED}; ln -s out/u6 patched/u6"
+    check_refused(linked, HOLDS, "patched/out", inputs)
+    check_refused(f"{linked}; ln -sf ../real patched/out/u6", THROUGH, "patched/out", inputs)
+
+# A chip that links out of its folder is refused, as it is without the option.
+check_refused("mv patched/u6 .; ln -s ../u6 patched/u6", '"patched/u6": access is denied')
+
+# A description needn't be in any folder.
+check_replaced("", inputs="patched <(cat checks)")
+check_replaced("", inputs="patched /dev/stdin < <(cat checks)")
+start("")
+removed = shell('exec 5< checks; rm checks; "$PROGRAM" patched /dev/fd/5 -o out --replace')
+assert removed.returncode == 0 and tree("out") == {"out/u6": b"12c"}, removed
