@@ -804,3 +804,55 @@ test "--replace never removes an input" with scenarios {
     expect files_below("balanced") == before
   })
 }
+
+test "whatever fails, the folder has the old set or the whole new one" with scenarios {
+  with_old_set(() => check_all_or_nothing("patched checks -o balanced --replace"))
+}
+
+test "if the new set can't be written, the exit code is 4 and the old set stays" with scenarios {
+  with_old_set(() => {
+    before = files_below("balanced")
+    room = each(0..9)  // The chips have 9 bytes.
+    main_host().edit_disk(disk => { disk.free_bytes = room })
+    result = run_command("patched checks -o balanced --replace")
+    expect result.exit_code == 4 and result.stdout == "" and files_below("balanced") == before
+  })
+}
+
+// The sync that follows the swap is the one failure that comes too late to leave the old set where
+// it was. It's then kept beside the new one.
+test "whichever change the disk fails, only exit code 0 costs the old set" with scenarios {
+  with_old_set(() => {
+    var outcomes = List<Text>()
+    before = files_below("balanced")
+    for passing in 0..30 {
+      out = "out{passing}"
+      for (name, bytes) in old_set { write_file("{out}/{name}", bytes) }
+      main_host().edit_disk(disk => { disk.failing_changes = [passing] })
+      result = run_command("patched checks -o {out} --replace")
+      main_host().edit_disk(disk => disk.failing_changes.clear())
+
+      is_replaced = files_below(out) == new_set
+      outcomes.push("{result.exit_code} {if is_replaced { "new" } else { "old" }}")
+      if not is_replaced {
+        expect files_below(out) == before
+      } else if result.exit_code != 0 {
+        beside = files_below(".partial-tree-of-{out}")
+        expect before.all(file => beside.any(moved => moved.ends_with(file)))
+      }
+    }
+
+    expect outcomes.count(outcome => outcome == "4 new") == 1
+    outcomes.dedup()
+    expect outcomes == ["4 old", "4 new", "0 new"]
+  })
+}
+
+test "two runs that replace the same folder act as if one ran after the other" with scenarios {
+  with_old_set(() => {
+    write_set("other", [("u6.bin", "9 BA"), ("u7.bin", "LLS..")])
+    options = "checks --replace -o {each("balanced", "new")}"
+    busy: List<Text> = ["it's busy"]
+    check_concurrent("patched {options}", "other {options}", busy: busy)
+  })
+}
