@@ -84,14 +84,17 @@ fn run(options: Options) -> Exit fails Failure {
 
   // The ROM goes to `--out` and nowhere else, and a run can't pass without having saved it there.
   claim before io.save(path, _) { options.out is some(out) and identical(path, out.path()) }
-  claim before save_chips(_, _, path, may_replace) {
+  claim before save_chips(board, _, path, may_replace) {
     options.out is some(out)
       and identical(path, out.path())
       and may_replace == options.replace
-      and (options.replace or io.exists(path) returned false)
+      and may_take_set(path, options, board)
   }
 
   claim if succeeds and result == :passes and options.out is not none { was_saved() }
+
+  // A run that finds no patch costs nothing that was at `--out`.
+  claim if succeeds and result != :passes { save never called }
 
   deadline = Clock.monotonic() + options.time_limit
   job = load(options) catch e {
@@ -128,7 +131,7 @@ fn exit_for(outcome: Outcome) -> Exit {
 fn load(options: Options) -> Job {
   claim if succeeds and options.out is some(out) {
     if result.board.is_set() {
-      options.replace or io.exists(out.path()) returned false
+      may_take_set(out.path(), options, result.board)
     } else {
       is_no_input(out.path(), options) and is_apart_from_report(out.path())
     }
@@ -228,9 +231,7 @@ spec fn is_loaded_from(job: Job, described: Description, original_file: cli.File
 }
 
 fn load_set(options: Options, text: Str, lines: [ChipLine]) -> Job {
-  claim if succeeds and options.out is some(out) {
-    options.replace or io.exists(out.path()) returned false
-  }
+  claim if succeeds and options.out is some(out) { may_take_set(out.path(), options, result.board) }
 
   // All that was read from the description and the two folders reaches the job.
   claim if succeeds {
@@ -250,12 +251,10 @@ fn load_set(options: Options, text: Str, lines: [ChipLine]) -> Job {
     }
   }
 
-  if options.out is some(out) and io.exists(out.path()) {
-    if not options.replace { fail bad_input("--out already exists") }
-    check_replaceable(out.path(), options, lines)
-  }
-
+  is_taken = options.out is some(out) and io.exists(out.path())
+  if is_taken and not options.replace { fail bad_input("--out already exists") }
   if options.original is some(folder) and not is_folder(folder) { fail not_a_folder(folder) }
+  if is_taken and options.out is some(out) { check_replaceable(out.path(), options, lines) }
 
   var rom = List<u8>(), board = Board.new()
   for line in lines {
@@ -268,24 +267,58 @@ fn load_set(options: Options, text: Str, lines: [ChipLine]) -> Job {
     rom.append(bytes)
   }
 
+  prove every at, chip in board.chips { chip.socket == lines[at].socket }
+  prove if options.out is some(out) { may_take_set(out.path(), options, board) }
+
   described = description.parse(text, rom.size, board)
   folder = options.original else return Job.new(rom, none, described)
   Job.new(rom, read_originals(folder, board), described)
 }
 
+spec fn may_take_set(out: Path, options: Options, board: Board) -> Bool {
+  io.exists(out) returned false
+    or (options.replace
+      and is_replaceable(out, options)
+      and every chip in board.chips { is_chip_outside(chip.socket.name, options, out) })
+}
+
+spec fn is_replaceable(out: Path, options: Options) -> Bool {
+  is_no_input(out, options)
+    and is_outside(options.checks.path(), out)
+    and any io.stat_no_follow(path) returned some(stat) {
+      identical(path, out) and stat.kind == :folder
+    }
+}
+
+spec fn is_chip_outside(name: Str, options: Options, out: Path) -> Bool {
+  is_outside(chip_path(options.rom, name), out)
+    and if options.original is some(folder) { is_outside(chip_path(folder, name), out) }
+}
+
+spec fn is_outside(input: Path, out: Path) -> Bool {
+  io.is_within(input, out) returned false or is_nameless(input) returned true
+}
+
 // All that's in `out` will be removed, so no input may be there.
 fn check_replaceable(out: Path, options: Options, lines: [ChipLine]) {
+  claim if succeeds { is_replaceable(out, options) }
+  claim if succeeds {
+    every line in lines { is_chip_outside(line.socket.name, options, out) }
+  }
+
   if io.stat_no_follow(out)?.kind != :folder { fail bad_input("--out isn't a folder") }
   refuse_if_input(out, options)
   refuse_if_within(options.checks.path(), out)
   refuse_chips_within(options.rom, lines, out)
-  if options.original is some(folder) and is_folder(folder) {
-    refuse_chips_within(folder, lines, out)
-  }
+  if options.original is some(folder) { refuse_chips_within(folder, lines, out) }
 }
 
 // Each chip is asked about, since it may be a link into `out` from a folder that's outside it.
 fn refuse_chips_within(folder: cli.File, lines: [ChipLine], out: Path) {
+  claim if succeeds {
+    every line in lines { is_outside(chip_path(folder, line.socket.name), out) }
+  }
+
   for line in lines { refuse_if_within(chip_path(folder, line.socket.name), out) }
 
   // A chip's link may also lead into `out` and then back, by another link that's there.
@@ -414,6 +447,7 @@ fn save(job: Job, rom: [u8], path: Path, may_replace: Bool) {
 // An old folder is swapped with it, and only then removed.
 fn save_chips(board: Board, rom: [u8], folder: Path, may_replace: Bool) {
   claim before file_trees.save_tree_with(path, _, _) { identical(path, folder) }
+  claim before file_trees.save_tree_with(_, given, _) { given.replace_target == may_replace }
   claim before add_chips(_, added, source) { added == board and source == rom }
   claim if succeeds { file_trees.save_tree_with returned _ }
 
