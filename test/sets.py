@@ -79,7 +79,8 @@ names = sorted(os.listdir())
 assert run("pair", pair, "-o", "full", code=4, preexec_fn=limit_file_size).stdout == ""
 for taken in ("out", "empty", "empty/", "broken", "/dev/stdout"):
     assert run("pair", pair, "-o", taken, code=2).stderr == "rombalance: --out already exists\n"
-assert sorted(os.listdir()) == names and read_set("empty") == {}
+assert run("pair", pair, "-o", "out", "--replace", code=4, preexec_fn=limit_file_size).stdout == ""
+assert sorted(os.listdir()) == names and read_set("empty") == {} and read_set("out") == out
 
 # Each of 1,024 chips stores its own sum, and one more at the top of memory has a CRC of them all.
 starts = range(0, SIZE, 0x2000)
@@ -94,3 +95,8 @@ assert report.splitlines()[-1].split() == ["burn:", *(n for n in files if out[n]
 banks = [out[f"u{at}"] for at in starts]
 assert all(sum(bank[1:]) % 256 == bank[0] for bank in banks)
 assert zlib.crc32(b"".join(banks)).to_bytes(4, "big") == out["top"]
+
+# The same set replaces the pair, and is reported in the same words.
+options = ["--original", "many", "-o", "out", "--replace"]
+assert run("many", [*many, "chip top at 0xfffffffc"], *options).stdout == report
+assert read_set("out") == out and not any(name.startswith(".partial") for name in os.listdir())
