@@ -25,6 +25,7 @@
 - Without `--replace`, a set's `--out` already exists if anything has its name, even an empty folder, a broken link, an input or standard output. If the name is taken during the search, what's there is left alone, and the exit code is 4.
 - With `--replace`, a link to a folder isn't a folder, even with a slash after its name. A folder that takes the name during the search is replaced too. Anything else that does is left alone, and the exit code is 4.
 - `--replace` removes the links in the old folder, and not what they lead to. A file there that standard output is redirected to goes with the rest. The new folder gets the old one's permissions.
+- `--replace` is refused with exit 2 if `--out` holds a symbolic link and lies inside an input's folder where a chip's file is a link too, since the one may lead through the other.
 - A chip's file that links out of its folder is refused with exit 2.
 - When two chips share an address or a name, the mistake is on the later `chip` line.
 - The masks of overlapping `spare` lines add up. A byte that a check's ranges list twice is read twice.
