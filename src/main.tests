@@ -806,6 +806,7 @@ test "--replace never removes an input" with scenarios {
 }
 
 test "whatever fails, the folder has the old set or the whole new one" with scenarios {
+  set_time_limit(120s)
   with_old_set(() => check_all_or_nothing("patched checks -o balanced --replace"))
 }
 
