@@ -60,3 +60,50 @@ Each of these was seen, and follows from what README.md or NOTES.md says.
 - **Should `--out` be checked for inputs again just before the swap?** I moved `patched` into `out` during a run, and it was deleted, with exit 0.
 - **Should reading the inputs count against `--time-limit`?** A one-byte job whose description takes 6 s to arrive reports a timeout, and suggests more spare bytes. So does the 4 GiB pair at the default limit.
 - **Is `keep` enough for a patch in spare space?** With only `--original`, a byte of the patch that equals the old padding is overwritten without warning. Take the original `41 42 ff ff ff ff`, the patched `41 42 a9 ff 60 ff` whose last four bytes are new code, `check a sum8 over 0-5 equals 0` and `spare 2-5`. Byte 5 becomes 75.
+
+## 2027-01-08, a second look (7ff6cf0)
+No run gave a wrong patch, a false "impossible" or a panic. Three more bugs were seen. The code hasn't changed since the review above, so its five still stand.
+
+**What I tried**
+- 20,000 jobs built from a known solution, most too large to try every setting, with odd masks and polynomials, repeated ranges, and limits from 1 ms. In half of them I spoiled one check, and every `impossible` line named that one.
+- Banks under a whole-ROM check, checks that cover each other's stored values, a sum on each chip of a split set, 2,048 chips (under 1 s), and 3,000 lone sums with various masks.
+- For one ROM: kills and a full disk while saving, piped inputs, and `--out` as a link, a pipe or a descriptor. Also a byte-order mark, text and paths that aren't UTF-8, and extreme time limits.
+
+### Bugs
+NOTES.md allows a timeout, but 6 and 7 are small jobs that take minutes, and README.md warns of neither kind. Both differ from 1 and 2 in having no stored value.
+
+**6. Two banks under a sum of words aren't balanced in five minutes, though two bytes do it.** The ROM passes with `3 BALLS` throughout, and the patch changes one byte in each bank.
+```sh
+python3 -c "open('rom','wb').write((b'5 BALLS ' + b'3 BALLS '*1021 + b'\xff'*16)*2)"
+cat > checks <<'END'
+check lo  sum8 over 0-0x1fff equals 0x2e
+check hi  sum8 over 0x2000-0x3fff equals 0x2e
+check all sum16 words over 0-0x3fff equals 0x14bc
+spare 0x1ff0-0x1fff 0x3ff0-0x3fff
+END
+rombalance rom checks
+```
+- Right: `ff -> fd` at 0x1ff0 and 0x3ff0, within the seconds that SPEC.md promises. The program finds just that with `spare 0x1ff0-0x1ff1 0x3ff0-0x3ff1`.
+- Seen: exit 3, even with `--time-limit 300s`. It advises more spare bytes, where fewer work. On 40 random ROMs with such a patch, 7 timed out at the default limit, and 11 with `sum32 words`.
+
+**7. A lone `sum8` times out, or gets a large patch, if its mask has a gap.**
+```sh
+python3 -c "open('rom','wb').write(b'\x28' + b'\xff'*256)"
+printf 'check a sum8 over 0-256 equals 0\nspare 1-256 mask 0xc1\n' > checks
+rombalance rom checks
+```
+- Right: a patch within seconds. The sum is 40 too high, so `ff -> fe` in any 40 spare bytes passes.
+- Seen: exit 3, even with `--time-limit 120s`. Masks 0x81 and 0x83 time out on such ROMs too. With `mask 0xc3`, it changes 159 bytes, though it finds a patch of 14 when only `1-16` are spare.
+
+**8. Checks that can be mended are listed as unsatisfied.** Only the report is wrong.
+```sh
+printf '12..34...' > rom
+printf 'check lo sum16 over 0-1 at 2\ncheck hi sum16 over 4-5 at 6\ncheck all xor8 over 0-8 equals 0\nspare 1 6-8\n' > checks
+rombalance rom checks
+```
+- Right: only `lo` is unsatisfied, as with `spare 6-8`. NOTES.md says that a check isn't listed "if it can be mended apart from those that are". `00 67 63` at 6-8 mends both `hi` and `all`, and `lo` reads none of those bytes. If that note only means checks with no chain of shared spare bytes between them, it should say so.
+- Seen: all three are listed, though `hi` shares no byte with `lo`.
+
+### For the owner to decide
+- **Should a report name every check that's impossible by itself?** Where a third check links two such checks, it names one, so `kept` tells half the story. Take the ROM `BACABACAAAAA`, an original of twelve `A`s, `check lo sum16 over 0-1 at 2`, `check hi sum16 over 4-5 at 6`, `check w xor8 over 0-11 equals 0` and `spare 1-3 5-7 11`. Only `lo` is called impossible, and `kept` gives 0x0002, but 0x0006 blocks `hi` in the same way.
+- **Should a second `--original` be refused?** The first is dropped without a word, so a byte that differs from it can change. Take the ROM `12.X`, the originals `11..` and then `11.X`, `check a sum8 over 0-3 equals 0` and `spare 2-3`. The `X` is overwritten, with exit 0.
