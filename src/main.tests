@@ -857,3 +857,26 @@ test "two runs that replace the same folder act as if one ran after the other" w
     check_concurrent("patched {options}", "other {options}", busy: busy)
   })
 }
+
+const one_chip =
+  "chip u6.bin at 0x8000\ncheck program sum8 over 0x8000-0x8001 at 0x8002\nspare 0x8002"
+
+const one_chip_patch = "u6.bin:0x0002: 2e -> 63\nbalanced: every check passes with 1 byte changed\n"
+const removal = "saving to --out would remove one of the inputs"
+
+test "an input that's left from an earlier save of --out is refused" with scenarios {
+  left = ".partial-tree-of-out/.partial-tree-1"
+  with_set(one_chip, [("u6.bin", "12.")], () => {
+    write_file("{left}/u6.bin", "11.")
+    expect run_command("{left} checks -o out") == refusal(removal)
+    expect read_file("out/u6.bin") is none
+
+    write_file("out/u6.bin", "01a")
+    expect run_command("patched checks --original {left} -o out {each("--replace", "")}")
+      == refusal(removal)
+    expect read_file("{left}/u6.bin") == "11." and read_file("out/u6.bin") == "01a"
+
+    expect run_command("patched checks --original {left} -o rescued")
+      == CommandResult { stdout: "{one_chip_patch}burn: u6.bin\n" }
+  })
+}
