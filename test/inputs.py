@@ -1,0 +1,118 @@
+#!/usr/bin/env python3
+"""Puts each input in each place that a save clears, and reaches it there in each way.
+
+The places are found by watching a real save, so they don't rest on how the program names them.
+"""
+import ctypes
+import itertools
+import os
+import struct
+
+from folders import shell, start, tree
+
+LIBC = ctypes.CDLL(None)
+IN_CREATE, IN_ISDIR = 0x100, 0x40000000
+REMOVAL = "saving to --out would remove one of the inputs"
+THROUGH = "--out holds a link that one of the inputs may lead through"
+LONG = "n" * 239  # This is the shortest name that doesn't fit in its leftover's.
+
+# Each has the input to move, and a command line for where it then is.
+SET_INPUTS = [("patched", "{} checks"), ("checks", "patched {}")]
+SET_INPUTS += [("patched", ". checks --original {}"), ("checks", ". {}")]
+ROM_INPUTS = [("u6", "{} plain"), ("plain", "u6 {}"), ("u6", "patched/u6 plain --original {}")]
+
+# Each has a command that puts the input `$i` at the place `$p`, and the name to give it by.
+MOVED = [
+    ("mv $i $p", "$p"),
+    ("mv $i $p", "$PWD/$p"),
+    ("mv $i $p; mkdir side", "side/../$p"),
+    ("mv $i $p; ln -s $p link", "link"),
+    ("mv $i $p; ln -s . here", "here/$p"),
+]
+LINKED = [
+    ("ln -s $PWD/$i $p", "$p"),
+    ("ln -s $PWD/$i $p; ln -s $p link", "link"),
+    ("ln -s $PWD $p", "$p/$i"),
+]
+
+
+def left_by_save(inputs, out):
+    """Starts afresh, with what a killed save would leave beside `out`, and returns its name."""
+    start("cp patched/u6 .; tail -n 2 checks > plain; mv out old")
+    with open(LIBC.inotify_init(), "rb", buffering=0) as events:
+        assert LIBC.inotify_add_watch(events.fileno(), b".", IN_CREATE) > 0
+        assert shell(f'"$PROGRAM" {inputs} -o {out}; rm -r {out}').returncode == 0
+        _, mask, _, _, name = struct.unpack("iIII256s", events.read(4096).ljust(272, b"\0")[:272])
+    left = name.partition(b"\0")[0].decode()
+    if mask & IN_ISDIR:
+        os.mkdir(left, 0o700)
+    return left
+
+
+def check_refused(setup, arguments, message=REMOVAL):
+    made = shell(setup)
+    assert made.returncode == 0, made
+    before = tree()
+    result = shell(f'"$PROGRAM" {arguments}')
+    assert (result.returncode, result.stdout) == (2, ""), (setup, result)
+    assert result.stderr.endswith(f"rombalance: {message}\n"), (setup, result)
+    assert tree() == before, (setup, arguments)
+
+
+def check_routes(inputs, routes, place, options, message=REMOVAL):
+    """`place()` starts afresh, and returns where the input is to go."""
+    for (moved, line), (setup, name) in itertools.product(inputs, routes):
+        os.environ.update(i=moved, p=place())
+        check_refused(setup, f"{line.format(name)} {options}", message)
+
+
+def in_leftover(out):
+    return lambda: f"{left_by_save('patched checks', out)}/input"
+
+
+def in_old_set():
+    start("cp patched/u6 .")
+    return "out/input"
+
+
+for options in ("-o out", "-o out/ --replace", "-o $PWD/old/../out/./"):
+    check_routes(SET_INPUTS, MOVED + LINKED, in_leftover("out"), options)
+check_routes(SET_INPUTS, MOVED, in_leftover(LONG[1:]), f"-o {LONG[1:]}")
+check_routes(SET_INPUTS, MOVED, in_leftover(LONG), f"-o {LONG}")
+check_routes(SET_INPUTS[2:], LINKED, in_old_set, "-o out --replace", THROUGH)
+for out in ("out", LONG):
+    check_routes(ROM_INPUTS, MOVED, lambda: left_by_save("u6 plain", out), f"-o {out}")
+
+# These routes are for one kind of input.
+for setup, arguments in [
+    ("mv patched/u6 $p", "$p checks -o out"),
+    ("mv patched $p; ln -s . here", "$p/patched checks -o here/out"),
+    ("mv checks $p", "patched /dev/stdin -o out < $p/checks"),
+    ("mv u6 $p; ln -s $p/u6 u6", ". checks -o out"),
+    ("mv u6 $p; ln -s $p/u6 u6", "patched checks --original . -o out"),
+    ("ln -s ../patched/u6 $p; ln -sf $p/u6 u6", ". checks -o out"),
+    ("rm -r $p; mv checks $p", "patched $p -o out"),
+    ("rm -r $p; ln -s patched $p", "$p checks -o out"),
+]:
+    os.environ["p"] = left_by_save("patched checks", "out")
+    check_refused(setup, arguments)
+
+os.environ["p"] = left_by_save("u6 plain", "out")
+check_refused("mv u6 $p; ln -s out link", "$p plain -o link")
+
+# A leftover is no bar to a save that leaves the inputs alone.
+for setup, inputs, out in [
+    ("mv patched $p", "$p/patched checks", "rescued"),
+    ("mv patched $p", "$p/patched checks", "old/out"),
+    ("mv patched $p-2", "$p-2 checks", "out"),
+    ("mv u6 $p", "$p/u6 plain", "out"),
+    ("ln -s patched link", "link <(cat checks)", "out"),
+    ("ln -s ../patched $p; mv checks old", "./patched/ old/checks --original $PWD/patched", "out"),
+]:
+    os.environ["p"] = left_by_save("patched checks", "out")
+    result = shell(f'{setup}; "$PROGRAM" {inputs} -o {out}; "$PROGRAM" {inputs}')
+    assert (result.returncode, result.stderr) == (0, ""), (setup, result)
+
+os.environ["p"] = left_by_save("u6 plain", "out")
+result = shell('mv u6 $p; "$PROGRAM" $p plain -o rescued; test -f $p')
+assert (result.returncode, result.stderr) == (0, ""), result
