@@ -1,8 +1,7 @@
 # Notes
 
 ## Open questions
-- Should `--replace` be able to replace a folder that is or holds one of the run's inputs, as in `--original balanced -o balanced --replace`? The ticket says that whatever was in the old folder is gone, but rule 6 says that inputs never change. Rule 6 wins for now, and the run is refused with exit 2.
-- Should one ROM with `--replace` and no `--out` be accepted? The ticket says both that the option needs `--out`, and that it changes nothing for one ROM. It's refused for now, as it is for a set.
+None.
 
 ## Rules that must always hold
 1. No bit changes unless I marked it as spare. A stored value too changes only if it's spare.
@@ -10,7 +9,7 @@
 3. No ROM is written, and no patch printed, until every check has been recomputed on the result and passes.
 4. A ROM that already passes is left alone.
 5. "Impossible" means that no setting of the spare bits passes. Running out of time is never called that.
-6. My input files are never changed, and the output is never left half written.
+6. My input files are never changed, a save never removes one from where I gave it, and the output is never left half written.
 7. What `--out` receives is exactly the ROM that passed every check, with no report mixed in.
 8. The `kept` line ends a report with no patch, unless it would list nothing. It lists exactly the bytes that have a spare bit, are in no `keep` line, differ from the original, and are read by a check that an `impossible` or `timed out` line names, or hold part of its stored value.
 9. A set's `--out` folder appears whole or not at all, even after a crash or a full disk. Its chips, put at their addresses, pass every check together.
@@ -25,7 +24,10 @@
 - Without `--replace`, a set's `--out` already exists if anything has its name, even an empty folder, a broken link, an input or standard output. If the name is taken during the search, what's there is left alone, and the exit code is 4.
 - With `--replace`, a link to a folder isn't a folder, even with a slash after its name. A folder that takes the name during the search is replaced too. Anything else that does is left alone, and the exit code is 4.
 - `--replace` removes the links in the old folder, and not what they lead to. A file there that standard output is redirected to goes with the rest. The new folder gets the old one's permissions.
-- `--replace` is refused with exit 2 if `--out` holds a symbolic link and lies inside an input's folder where a chip's file is a link too, since the one may lead through the other.
+- An input may lead through a symbolic link that a save would remove. So a run is refused with exit 2 if an input is given by way of any link (or with `..` after a name), and there's a link in `.partial-tree-of-NAME`, or in a replaced `--out` that lies inside an input's folder. A chip that's a link counts too, if that place lies inside its folder.
+- An input that's given by a link that leads out of either place may also get a line from Stet's runtime, before the refusal.
+- If a set's NAME has over 238 bytes, its leftover is named by a hash. An input in any `.partial-tree-…` is then refused.
+- For one ROM, a killed save can leave a `.NAME.….saving~`, which the next one removes. An input that's named so is refused with exit 2, and so is one that's left from any name if `--out` is a link.
 - A chip's file that links out of its folder is refused with exit 2.
 - When two chips share an address or a name, the mistake is on the later `chip` line.
 - The masks of overlapping `spare` lines add up. A byte that a check's ranges list twice is read twice.

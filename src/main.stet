@@ -5,7 +5,7 @@ import file_trees
 import io
 import system
 import ./balance { Outcome }
-import ./board { Board }
+import ./board { Board, Socket }
 import ./description { ChipLine, Description, Mistake }
 import ./job { Job }
 import ./report
@@ -88,7 +88,7 @@ fn run(options: Options) -> Exit fails Failure {
     options.out is some(out)
       and identical(path, out.path())
       and may_replace == options.replace
-      and may_take_set(path, options, board)
+      and may_take_set(out, options, sockets_of(board))
   }
 
   claim if succeeds and result == :passes and options.out is not none { was_saved() }
@@ -100,7 +100,7 @@ fn run(options: Options) -> Exit fails Failure {
   job = load(options) catch e {
     fail match e {
       Failure(failure) => failure
-      io.Error(reason) => bad_input("{reason}")
+      io.Error(reason) => unreadable(reason, options)
       Mistake(mistake) => {
         line = if mistake.line_number is some(number) { ":{number}" } else { "" }
         bad_input("{options.checks.text()}{line}: {mistake.message}")
@@ -115,6 +115,22 @@ fn run(options: Options) -> Exit fails Failure {
 
   exit_for(outcome)
 }
+
+// The runtime denies an input that's given by a link in the leftover, if that leads elsewhere.
+fn unreadable(e: io.Error, options: Options) -> Failure {
+  is_behind_leftover = {
+    e.reason is :denied
+      and options.out is some(out)
+      and leftover_of(out) is some(leftover)
+      and holds_link(leftover)
+  } catch _ {
+    false
+  }
+
+  if is_behind_leftover { would_remove_input() } else { bad_input("{e}") }
+}
+
+fn would_remove_input() -> Failure { bad_input("saving to --out would remove one of the inputs") }
 
 spec fn was_saved() -> Bool { io.save returned _ or save_chips returned _ }
 
@@ -131,7 +147,7 @@ fn exit_for(outcome: Outcome) -> Exit {
 fn load(options: Options) -> Job {
   claim if succeeds and options.out is some(out) {
     if result.board.is_set() {
-      may_take_set(out.path(), options, result.board)
+      may_take_set(out, options, sockets_of(result.board))
     } else {
       is_no_input(out.path(), options) and is_apart_from_report(out.path())
     }
@@ -198,6 +214,7 @@ fn load_rom(options: Options) -> Job {
   if options.out is some(out) {
     if is_standard_output(out.path()) { fail bad_input("--out is standard output") }
     refuse_if_input(out.path(), options)
+    refuse_if_draft(out.path(), options)
   }
 
   rom = io.read(options.rom.path())
@@ -215,9 +232,31 @@ fn load_rom(options: Options) -> Job {
 }
 
 fn refuse_if_input(out: Path, options: Options) {
-  for input in [options.rom, options.checks, options.original else options.rom] {
+  for input in options.inputs() {
     if io.is_same_file(out, input.path()) { fail bad_input("--out is one of the inputs") }
   }
+}
+
+fn Options.inputs(self) -> [cli.File; 3] { [@rom, @checks, @original else @rom] }
+
+// A save of one file removes the draft that a killed one left, whose name begins with as much of
+// the file's as fits. If `out` is a link, that file may have any name.
+fn refuse_if_draft(out: Path, options: Options) {
+  name = out.name() else return
+  start =
+    concat([".", if name.bytes.size < 200 { concat([name.bytes, "."]) } else { name.bytes[..200] }])
+  for input in options.inputs() {
+    own = real_names(input.path()).last() else continue
+    if file_trees.is_unfinished(own) and (own.bytes.starts_with(start) or is_link(out)) {
+      fail would_remove_input()
+    }
+  }
+}
+
+// Returns the names on the way from the root, with links resolved. A pipe has none.
+fn real_names(input: Path) -> List<Text> {
+  if is_nameless(input) { return [] }
+  io.real_path(input).split('/').map(name => Text(name))
 }
 
 spec fn is_loaded_from(job: Job, described: Description, original_file: cli.File?) -> Bool {
@@ -231,7 +270,9 @@ spec fn is_loaded_from(job: Job, described: Description, original_file: cli.File
 }
 
 fn load_set(options: Options, text: Str, lines: [ChipLine]) -> Job {
-  claim if succeeds and options.out is some(out) { may_take_set(out.path(), options, result.board) }
+  claim if succeeds and options.out is some(out) {
+    may_take_set(out, options, sockets_of(result.board))
+  }
 
   // All that was read from the description and the two folders reaches the job.
   claim if succeeds {
@@ -251,10 +292,8 @@ fn load_set(options: Options, text: Str, lines: [ChipLine]) -> Job {
     }
   }
 
-  is_taken = options.out is some(out) and io.exists(out.path())
-  if is_taken and not options.replace { fail bad_input("--out already exists") }
   if options.original is some(folder) and not is_folder(folder) { fail not_a_folder(folder) }
-  if is_taken and options.out is some(out) { check_replaceable(out.path(), options, lines) }
+  if options.out is some(out) { check_destination(out, options, lines) }
 
   var rom = List<u8>(), board = Board.new()
   for line in lines {
@@ -268,19 +307,43 @@ fn load_set(options: Options, text: Str, lines: [ChipLine]) -> Job {
   }
 
   prove every at, chip in board.chips { chip.socket == lines[at].socket }
-  prove if options.out is some(out) { may_take_set(out.path(), options, board) }
+  prove sockets_of(board) == lines.map(line => line.socket)
 
   described = description.parse(text, rom.size, board)
   folder = options.original else return Job.new(rom, none, described)
   Job.new(rom, read_originals(folder, board), described)
 }
 
-spec fn may_take_set(out: Path, options: Options, board: Board) -> Bool {
-  io.exists(out) returned false
-    or (options.replace
-      and is_replaceable(out, options)
-      and every chip in board.chips { is_chip_outside(chip.socket.name, options, out) })
+fn check_destination(out: cli.File, options: Options, lines: [ChipLine]) {
+  claim if succeeds { may_take_set(out, options, lines.map(line => line.socket)) }
+
+  check_leftover(out, options, lines)
+  if not io.exists(out.path()) { return }
+  if not options.replace { fail bad_input("--out already exists") }
+  check_replaceable(out.path(), options, lines)
 }
+
+spec fn may_take_set(out: cli.File, options: Options, sockets: [Socket]) -> Bool {
+  may_clear_leftover(out, options, sockets)
+    and (io.exists(out.path()) returned false
+      or (options.replace
+        and is_replaceable(out.path(), options)
+        and every socket in sockets { is_chip_outside(socket.name, options, out.path()) }))
+}
+
+// A link that has the leftover's name isn't cleared: the save fails instead.
+spec fn may_clear_leftover(out: cli.File, options: Options, sockets: [Socket]) -> Bool {
+  any leftover_of(given) returned found {
+    identical(given, out)
+      and if found is some(leftover) {
+        is_link(leftover) returned true
+          or (is_outside(options.checks.path(), leftover)
+            and every socket in sockets { is_chip_outside(socket.name, options, leftover) })
+      }
+  }
+}
+
+spec fn sockets_of(board: Board) -> [Socket] { board.chips.map(chip => chip.socket) }
 
 spec fn is_replaceable(out: Path, options: Options) -> Bool {
   is_no_input(out, options)
@@ -308,37 +371,132 @@ fn check_replaceable(out: Path, options: Options, lines: [ChipLine]) {
 
   if io.stat_no_follow(out)?.kind != :folder { fail bad_input("--out isn't a folder") }
   refuse_if_input(out, options)
-  refuse_if_within(options.checks.path(), out)
-  refuse_chips_within(options.rom, lines, out)
-  if options.original is some(folder) { refuse_chips_within(folder, lines, out) }
-}
+  if holds_input(out, options, lines) { fail bad_input("--out holds one of the inputs") }
 
-// Each chip is asked about, since it may be a link into `out` from a folder that's outside it.
-fn refuse_chips_within(folder: cli.File, lines: [ChipLine], out: Path) {
-  claim if succeeds {
-    every line in lines { is_outside(chip_path(folder, line.socket.name), out) }
-  }
-
-  for line in lines { refuse_if_within(chip_path(folder, line.socket.name), out) }
-
-  // A chip's link may also lead into `out` and then back, by another link that's there.
-  if io.is_within(out, folder.path())
-      and lines.any(line => is_link(chip_path(folder, line.socket.name)))
-      and io.walk(out, _ => true).any(entry => entry.stat.kind == :link) {
+  // The runtime only lets a link lead out of `out` if both of its ends are in an input's folder.
+  is_nested = options.folders().any(folder => io.is_within(out, folder.path()))
+  if is_nested and may_lead_through(out, options, lines) {
     fail bad_input("--out holds a link that one of the inputs may lead through")
   }
 }
 
-fn is_link(path: Path) -> Bool { io.stat_no_follow(path)?.kind == :link }
+fn Options.folders(self) -> [cli.File; 2] { [@rom, @original else @rom] }
 
-fn refuse_if_within(input: Path, out: Path) {
-  is_within = io.is_within(input, out) catch e {
-    if is_nameless(input) { return }
-    fail e
+// A save clears what an earlier one left beside `out`, so no input may be there either.
+fn check_leftover(out: cli.File, options: Options, lines: [ChipLine]) {
+  claim if succeeds {
+    may_clear_leftover(out, options, lines.map(line => line.socket))
   }
 
-  if is_within { fail bad_input("--out holds one of the inputs") }
+  is_at_risk = if leftover_of(out) is some(leftover) {
+    (not is_link(leftover) and holds_input(leftover, options, lines))
+      or may_lead_through(leftover, options, lines)
+  } else {
+    name_of(out).size > longest_name_in_leftover and has_unfinished_input(options, lines)
+  }
+
+  if is_at_risk { fail would_remove_input() }
 }
+
+// The leftover of a longer name is called by a hash, which only the library knows.
+const longest_name_in_leftover = 238
+
+// Returns the .partial-tree-of-NAME beside a set's folder, if there is one.
+fn leftover_of(out: cli.File) -> Path? {
+  name = name_of(out)
+  if name is "" | "." | ".." or name.size > longest_name_in_leftover { return none }
+  leftover: Path = "{bare(out).parent_folder()}/.partial-tree-of-{name}"
+  if io.exists(leftover) { leftover } else { none }
+}
+
+fn name_of(out: cli.File) -> system.Setting { bare(out).split_settings("/").last() else "" }
+
+// Returns the folder's path without any `/` or `/.` at its end.
+fn bare(folder: cli.File) -> system.Setting {
+  var path = folder.setting()
+  for _ in 0..folder.text().size {
+    if path == "/" or not (path.ends_with("/") or path.ends_with("/.")) { break }
+
+    // A Setting can't be cut, but this gives it a last name to drop.
+    longer: system.Setting = "{path}x"
+    path = longer.parent_folder()
+  }
+
+  path
+}
+
+fn has_unfinished_input(options: Options, lines: [ChipLine]) -> Bool {
+  options.inputs()
+      .any(input => input.text().contains(".partial-tree-") or is_unfinished(input.path()))
+    or options.folders().any(folder => {
+      lines.any(line => is_unfinished(chip_path(folder, line.socket.name)))
+    })
+}
+
+fn is_unfinished(input: Path) -> Bool {
+  real_names(input).any(name => file_trees.is_unfinished(name))
+}
+
+// Each chip is asked about, since it may be a link into `place` from a folder that's outside it.
+fn holds_input(place: Path, options: Options, lines: [ChipLine]) -> Bool {
+  claim if succeeds and not result { is_outside(options.checks.path(), place) }
+  claim if succeeds and not result {
+    every line in lines { is_chip_outside(line.socket.name, options, place) }
+  }
+
+  lies_in(options.checks.path(), place)
+    or holds_chip(place, options.rom, lines)
+    or (options.original is some(folder) and holds_chip(place, folder, lines))
+}
+
+fn holds_chip(place: Path, folder: cli.File, lines: [ChipLine]) -> Bool {
+  claim if succeeds and not result {
+    every line in lines { is_outside(chip_path(folder, line.socket.name), place) }
+  }
+
+  for line in lines {
+    if lies_in(chip_path(folder, line.socket.name), place) { return true }
+  }
+
+  false
+}
+
+fn lies_in(input: Path, place: Path) -> Bool {
+  io.is_within(input, place) catch e {
+    if not is_nameless(input) { fail e }
+    false
+  }
+}
+
+// An input may also be reached by way of a link in `place`, though it lies elsewhere. The program
+// may not read the folders on that way, so it can't tell which links are on it.
+fn may_lead_through(place: Path, options: Options, lines: [ChipLine]) -> Bool {
+  has_linked_chip = options.folders().any(folder => {
+    not is_link(place)
+      and io.is_within(place, folder.path())
+      and lines.any(line => is_link(chip_path(folder, line.socket.name)))
+  })
+
+  (has_linked_chip or options.inputs().any(is_given_by_link)) and holds_link(place)
+}
+
+// Without a link, the names that were given are the last of the real ones.
+fn is_given_by_link(input: cli.File) -> Bool {
+  real = real_names(input.path())
+  given = input.text().split('/').filter(name => name is not "" | ".").map(name => copy name)
+  below = given[given.find_where(name => name != "..") else given.size..]
+  not real.is_empty() and (is_link(input.path()) or not real.ends_with(below))
+}
+
+fn holds_link(place: Path) -> Bool {
+  match io.stat_no_follow(place)?.kind {
+    some(:folder) => io.walk(place, _ => true).any(entry => entry.stat.kind == :link)
+    some(:link) => true
+    else => false
+  }
+}
+
+fn is_link(path: Path) -> Bool { io.stat_no_follow(path)?.kind == :link }
 
 // /dev/fd/N may be a shell's pipe, or a file that's been removed. Neither has a path to compare.
 fn is_nameless(input: Path) -> Bool {

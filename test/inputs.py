@@ -79,6 +79,7 @@ for options in ("-o out", "-o out/ --replace", "-o $PWD/old/../out/./"):
     check_routes(SET_INPUTS, MOVED + LINKED, in_leftover("out"), options)
 check_routes(SET_INPUTS, MOVED, in_leftover(LONG[1:]), f"-o {LONG[1:]}")
 check_routes(SET_INPUTS, MOVED, in_leftover(LONG), f"-o {LONG}")
+check_routes(SET_INPUTS[2:], LINKED[:1], in_leftover(LONG), f"-o {LONG}")
 check_routes(SET_INPUTS[2:], LINKED, in_old_set, "-o out --replace", THROUGH)
 for out in ("out", LONG):
     check_routes(ROM_INPUTS, MOVED, lambda: left_by_save("u6 plain", out), f"-o {out}")
