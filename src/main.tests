@@ -880,3 +880,23 @@ test "an input that's left from an earlier save of --out is refused" with scenar
       == CommandResult { stdout: "{one_chip_patch}burn: u6.bin\n" }
   })
 }
+
+test "an option with a value can't be given twice" with scenarios {
+  (options, name) = each(
+    ("--original first --original second -o out", "--original"),
+    ("--original=first -o out --original first", "--original"),
+    ("-o out --out other", "--out"),
+    ("--out other -o out", "-o"),
+    ("--time-limit 1s -o out --time-limit 2s", "--time-limit"),
+  )
+
+  with_checks("check a sum8 over 0-3 equals 0\nspare 2-3", () => {
+    for (file, bytes) in [("rom", "12.X"), ("first", "11.."), ("second", "11.X")] {
+      write_file(file, bytes)
+    }
+
+    expect run_command("rom checks {options}") == refusal("{name} was given twice (see --help)")
+    expect read_file("out") is none and read_file("other") is none
+    expect run_command("rom checks -o out --replace --replace").exit_code == 0
+  })
+}
