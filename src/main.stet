@@ -44,7 +44,7 @@ fn main() -> u8 {
   // Only a ROM that passes ends with 0, apart from `--help`, which `cli.read` fails for.
   claim if result == 0 { cli.read failed or run returned :passes }
 
-  options = cli.read<Options>("rombalance") catch e { return cli.report(e) }
+  options = cli.read<Options>("rombalance", reject_repeats: true) catch e { return cli.report(e) }
   exit = run(options) catch failure {
     return io.report(failure.exit.code, "rombalance: {system.unquoted_line(failure.message)}")
   }

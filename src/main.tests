@@ -885,8 +885,8 @@ test "an option with a value can't be given twice" with scenarios {
   (options, name) = each(
     ("--original first --original second -o out", "--original"),
     ("--original=first -o out --original first", "--original"),
-    ("-o out --out other", "--out"),
-    ("--out other -o out", "-o"),
+    ("--out other -o out", "--out"),
+    ("-o other -o out", "--out"),
     ("--time-limit 1s -o out --time-limit 2s", "--time-limit"),
   )
 
