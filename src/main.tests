@@ -900,3 +900,13 @@ test "an option with a value can't be given twice" with scenarios {
     expect run_command("rom checks -o out --replace --replace").exit_code == 0
   })
 }
+
+test "a set's --out may end in a dot" with scenarios {
+  with_set(one_chip, [("u6.bin", "12.")], () => {
+    write_file("out/u6.bin", "01.")
+    expect run_command("patched checks -o out/. --replace")
+      == CommandResult { stdout: one_chip_patch }
+    expect run_command("out checks --original patched")
+      == CommandResult { stdout: "unchanged: every check already passes\nburn: u6.bin\n" }
+  })
+}

@@ -57,7 +57,10 @@ for inputs in ("patched checks", "other checks --original patched"):
     check_refused(f"{linked}; ln -sf ../real patched/out/u6", THROUGH, "patched/out", inputs)
 
 # A chip that links out of its folder is refused, as it is without the option.
-check_refused("mv patched/u6 .; ln -s ../u6 patched/u6", '"patched/u6": access is denied')
+start("mv patched/u6 .; ln -s ../u6 patched/u6")
+before, result = tree(), run("out", "patched checks")
+assert result.stderr == "rombalance: patched/u6 links out of its folder\n", result
+assert (result.returncode, result.stdout, tree()) == (2, "", before), result
 
 # A description needn't be in any folder.
 check_replaced("", inputs="patched <(cat checks)")
