@@ -22,13 +22,13 @@ None.
 - If the ROM already passes, `--out` gets an exact copy. If no patch is found, a file that's already there is left as it was.
 - For one ROM, an `--out` that is standard output is refused before the inputs are read. That includes `-o /dev/null >/dev/null`, and `-o /dev/tty` whenever standard output is a terminal.
 - Without `--replace`, a set's `--out` already exists if anything has its name, even an empty folder, a broken link, an input or standard output. If the name is taken during the search, what's there is left alone, and the exit code is 4.
-- With `--replace`, a link to a folder isn't a folder, even with a slash after its name. A folder that takes the name during the search is replaced too. Anything else that does is left alone, and the exit code is 4.
+- With `--replace`, a link to a folder isn't a folder, even with `/` or `/.` after its name. A folder that takes the name during the search is replaced too. Anything else that does is left alone, and the exit code is 4.
 - `--replace` removes the links in the old folder, and not what they lead to. A file there that standard output is redirected to goes with the rest. The new folder gets the old one's permissions.
 - An input may lead through a symbolic link that a save would remove. So a run is refused with exit 2 if an input is given by way of any link (or with `..` after a name), and there's a link in `.partial-tree-of-NAME`, or in a replaced `--out` that lies inside an input's folder. A chip that's a link counts too, if that place lies inside its folder.
 - An input that's given by a link that leads out of either place may also get a line from Stet's runtime, before the refusal.
 - If a set's NAME has over 238 bytes, its leftover is named by a hash. An input in any `.partial-tree-…` is then refused.
 - For one ROM, a killed save can leave a `.NAME.….saving~`, which the next one removes. An input that's named so is refused with exit 2, and so is one that's left from any name if `--out` is a link.
-- A chip's file that links out of its folder is refused with exit 2.
+- A chip's link to an absolute path stays in its folder only if it begins with that folder's real path, or with the absolute one that was given.
 - When two chips share an address or a name, the mistake is on the later `chip` line.
 - The masks of overlapping `spare` lines add up. A byte that a check's ranges list twice is read twice.
 - A description with no checks is refused, since any ROM would pass it. So are a repeated name, a range that ends in part of a word, and an original of another size.

@@ -86,7 +86,7 @@ fn run(options: Options) -> Exit fails Failure {
   claim before io.save(path, _) { options.out is some(out) and identical(path, out.path()) }
   claim before save_chips(board, _, path, may_replace) {
     options.out is some(out)
-      and identical(path, out.path())
+      and identical(path, folder_path(out))
       and may_replace == options.replace
       and may_take_set(out, options, sockets_of(board))
   }
@@ -109,11 +109,17 @@ fn run(options: Options) -> Exit fails Failure {
   }
 
   outcome = balance.balance(job, deadline)
-  deliver(job, outcome, options.out?.path(), options.replace) catch io.Error(e) {
+  destination = destination_of(options, job)
+  deliver(job, outcome, destination, options.replace) catch io.Error(e) {
     fail Failure { exit: :write_failed, message: "{e}" }
   }
 
   exit_for(outcome)
+}
+
+fn destination_of(options: Options, job: Job) -> Path? {
+  out = try options.out
+  if job.board.is_set() { folder_path(out) } else { out.path() }
 }
 
 // The runtime denies an input that's given by a link in the leftover, if that leads elsewhere.
@@ -256,7 +262,11 @@ fn refuse_if_draft(out: Path, options: Options) {
 // Returns the names on the way from the root, with links resolved. A pipe has none.
 fn real_names(input: Path) -> List<Text> {
   if is_nameless(input) { return [] }
-  io.real_path(input).split('/').map(name => Text(name))
+  names_in(io.real_path(input))
+}
+
+fn names_in(path: Str) -> List<Text> {
+  path.split('/').filter(name => name is not "" | ".").map(name => copy name)
 }
 
 spec fn is_loaded_from(job: Job, described: Description, original_file: cli.File?) -> Bool {
@@ -293,6 +303,7 @@ fn load_set(options: Options, text: Str, lines: [ChipLine]) -> Job {
   }
 
   if options.original is some(folder) and not is_folder(folder) { fail not_a_folder(folder) }
+  for folder in options.folders() { refuse_links_out(folder, lines) }
   if options.out is some(out) { check_destination(out, options, lines) }
 
   var rom = List<u8>(), board = Board.new()
@@ -314,21 +325,69 @@ fn load_set(options: Options, text: Str, lines: [ChipLine]) -> Job {
   Job.new(rom, read_originals(folder, board), described)
 }
 
+// The runtime wouldn't follow such a link either, but any call that tries prints advice for
+// programmers.
+fn refuse_links_out(folder: cli.File, lines: [ChipLine]) {
+  for line in lines {
+    // If the links can't be read, then nor can the chip, and reading it will say why.
+    if (links_out(folder, line.socket.name) catch _ { false }) {
+      fail bad_input("{chip_path(folder, line.socket.name).display()} links out of its folder")
+    }
+  }
+}
+
+const most_links_followed = 40  // Linux takes any more for a loop.
+
+// Follows the chip's name as the system would, and stops at the first step out of the folder.
+fn links_out(folder: cli.File, chip: Str) -> Bool {
+  var reached = List<Text>(), ahead: List<Text> = [chip], link_count = 0
+  while link_count <= most_links_followed and ahead.pop() is some(name) {
+    if name == ".." {
+      if reached.pop() is none { return true }
+      continue
+    }
+
+    reached.push(name)
+    path = folder.path().inside(reached.join("/")) else panic("each name is a plain one")
+    if not is_link(path) { continue }
+
+    _ = reached.pop()
+    target = system.decode_file_name(file_details.link_target(path))
+    var names = names_in(target)
+    if target.starts_with("/") {
+      var top = real_names(folder.path())
+      if folder.text().starts_with("/") and not names.starts_with(top) {
+        top = names_in(folder.text())
+      }
+
+      if not names.starts_with(top) { return true }
+      names.remove_range(0, top.size)
+      reached.clear()
+    }
+
+    ahead.append(names.reversed())
+    link_count += 1
+  }
+
+  false
+}
+
 fn check_destination(out: cli.File, options: Options, lines: [ChipLine]) {
   claim if succeeds { may_take_set(out, options, lines.map(line => line.socket)) }
 
   check_leftover(out, options, lines)
-  if not io.exists(out.path()) { return }
+  if not io.exists(folder_path(out)) { return }
   if not options.replace { fail bad_input("--out already exists") }
-  check_replaceable(out.path(), options, lines)
+  check_replaceable(folder_path(out), options, lines)
 }
 
 spec fn may_take_set(out: cli.File, options: Options, sockets: [Socket]) -> Bool {
+  folder = folder_path(out)
   may_clear_leftover(out, options, sockets)
-    and (io.exists(out.path()) returned false
+    and (io.exists(folder) returned false
       or (options.replace
-        and is_replaceable(out.path(), options)
-        and every socket in sockets { is_chip_outside(socket.name, options, out.path()) }))
+        and is_replaceable(folder, options)
+        and every socket in sockets { is_chip_outside(socket.name, options, folder) }))
 }
 
 // A link that has the leftover's name isn't cleared: the save fails instead.
@@ -409,6 +468,11 @@ fn leftover_of(out: cli.File) -> Path? {
   if io.exists(leftover) { leftover } else { none }
 }
 
+// A Path drops a `.` that has a slash on both sides, so out/./ names out itself.
+fn folder_path(out: cli.File) -> Path {
+  if out.text().ends_with("/.") { "{out.setting()}/" } else { out.path() }
+}
+
 fn name_of(out: cli.File) -> system.Setting { bare(out).split_settings("/").last() else "" }
 
 // Returns the folder's path without any `/` or `/.` at its end.
@@ -483,7 +547,7 @@ fn may_lead_through(place: Path, options: Options, lines: [ChipLine]) -> Bool {
 // Without a link, the names that were given are the last of the real ones.
 fn is_given_by_link(input: cli.File) -> Bool {
   real = real_names(input.path())
-  given = input.text().split('/').filter(name => name is not "" | ".").map(name => copy name)
+  given = names_in(input.text())
   below = given[given.find_where(name => name != "..") else given.size..]
   not real.is_empty() and (is_link(input.path()) or not real.ends_with(below))
 }
@@ -621,7 +685,9 @@ fn save_chips(board: Board, rom: [u8], folder: Path, may_replace: Bool) {
     options,
     (edit tree) => add_chips(edit tree, board, rom),
   ) catch e {
-    fail Failure { exit: :write_failed, message: "\"{folder.display()}\": {e}" }
+    shown = folder.display()
+    name = shown[..(shown.bytes.find_last_where(byte => byte != '/') else 0) + 1]
+    fail Failure { exit: :write_failed, message: "\"{name}\": {e}" }
   }
 }
 

@@ -25,11 +25,14 @@ for name, option in itertools.product(NAMES, ("", "--replace")):
         assert outcome(ODD_NAMES, line + ending) == plain, (line, ending, plain)
 
 # A chip's link either stays in its folder and works, or is refused in one line.
-STAYS = ["real", "./real", "below/../real", "below/up", "$PWD/patched/real"]
+STAYS = ["real", "./real", "below/../real", "below/up", "below/top/real"]
+STAYS += ["$PWD/patched/real", "$PWD/patched/below/../real"]
 LEAVES = ["../out/u6", "$PWD/out/u6", "../nowhere", "../patched/real", "below/away", "/dev/null"]
+LEAVES += ["below/top/../out/u6", "$PWD/patched/../out/u6"]
 LINKS = """
     cp -r patched other; mv patched/u6 patched/real; mkdir patched/below
     ln -s ../real patched/below/up; ln -s ../../other/u6 patched/below/away
+    ln -s .. patched/below/top
 """
 for inputs in ("patched checks", "other checks --original patched"):
     for options in ("", "-o new", "-o out --replace", "-o patched/below/new"):
@@ -40,3 +43,12 @@ for inputs in ("patched checks", "other checks --original patched"):
             else:
                 refusal = "rombalance: patched/u6 links out of its folder\n"
                 assert result == (2, "", refusal, {}), (target, options, result)
+
+# A link that leads nowhere isn't said to leave.
+for target in ("nowhere", "u6"):
+    code, _, error, _ = outcome(f"ln -sfn {target} link; mv link patched/u6", "patched checks")
+    assert code == 2 and error.startswith('rombalance: "patched/u6": '), (target, error)
+
+# An absolute link may name the folder as it was given.
+setup = f"{LINKS} ln -s patched alias; ln -s $PWD/alias/real patched/u6"
+assert outcome(setup, "$PWD/alias checks") == (0, PATCH, "", {})
