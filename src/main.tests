@@ -910,3 +910,33 @@ test "a set's --out may end in a dot" with scenarios {
       == CommandResult { stdout: "unchanged: every check already passes\nburn: u6.bin\n" }
   })
 }
+
+test "two banks under a sum of words are mended by a byte each" with scenarios {
+  bank = concat(["5 BALLS ", "3 BALLS ".repeat(1021), List.filled(16, u8(0xff))])
+  checks = """
+    check lo  sum8 over 0-0x1fff equals 0x2e
+    check hi  sum8 over 0x2000-0x3fff equals 0x2e
+    check all sum16 words over 0-0x3fff equals 0x14bc
+    spare 0x1ff0-0x1fff 0x3ff0-0x3fff
+    """
+
+  small = """
+    check lo sum8 over 0x0-0x9 equals 0xdd
+    check hi sum8 over 0xa-0x13 equals 0xdd
+    check all sum16 over 0x0-0x13 equals 0x2696 words
+    spare 8-9 mask 0xf
+    spare 18-18 mask 0xf
+    """
+
+  verdict = "balanced: every check passes with 2 bytes changed\n"
+  with_checks(checks, () => {
+    write_file("rom", bank + bank)
+    expect run_command("rom checks")
+      == CommandResult { stdout: "0x1ff0: ff -> fd\n0x3ff0: ff -> fd\n{verdict}" }
+
+    write_file("rom", "5 BALLS ~~5 BALLS ~~")
+    write_file("checks", small)
+    expect run_command("rom checks")
+      == CommandResult { stdout: "0x0008: 7e -> 7c\n0x0012: 7e -> 7c\n{verdict}" }
+  })
+}
