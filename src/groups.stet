@@ -268,6 +268,28 @@ pub fn Group.has_no_run_over(self, run_limit: Int) -> Bool {
   @runs.all(run => run.span.end - run.span.start <= run_limit)
 }
 
+// Returns some goals that share no spare bytes with each other, and then the rest. Those with the
+// fewest spare bytes are taken first, since a check of the whole ROM would rule out all others.
+pub fn Group.banks_and_others(self) -> (List<Goal>, List<Goal>) {
+  var by_goal = List.filled(@goals.size, List<Size>())
+  for index, run in @runs {
+    for goal in run.goals { by_goal[goal].push(index) }
+  }
+
+  sizes = by_goal.map(own => own.sum(at => @runs[at].span.size()))
+  var banks = List<Goal>(), others = List<Goal>(), is_taken = List.filled(@runs.size, false)
+  for goal in List.filled_by(@goals.size, index => index).sorted_by(index => sizes[index]) {
+    if by_goal[goal].any(at => is_taken[at]) {
+      others.push(@goals[goal])
+    } else {
+      banks.push(@goals[goal])
+      for at in by_goal[goal] { is_taken[at] = true }
+    }
+  }
+
+  (banks, others)
+}
+
 // Each cell is a byte of the ROM with just its permitted bits, and no byte that matters is left
 // out.
 pub spec fn are_all_spare_bytes(cells: [Cell], goals: [Goal], rom: [u8], permitted: [u8]) -> Bool {

@@ -1,6 +1,7 @@
 // Searches one group in rounds. The first has a few cells and a few steps, and later ones have
 // more.
 import random
+import ./banks
 import ./budget { Budget, Stopped }
 import ./equations { Cell, Goal, System }
 import ./groups { Group }
@@ -72,6 +73,40 @@ pub fn Rounds.run_next(edit self, job: Job, deadline: MonotonicTime) -> Bool {
   }
 
   true
+}
+
+// These keep the try at one byte for each bank to a tenth of a second, and to far less if there's
+// already a patch.
+const most_bank_cells = 16_384
+const bank_steps = 30_000_000
+const bank_steps_with_patch = 2_000_000
+
+// If the group has several banks, and one byte in each would mend it, that becomes its patch.
+// Running out of steps or time here only means that the group stays as it is.
+pub fn Rounds.try_banks(edit self, job: Job, edit budget: Budget) {
+  proved require is_group_of(job, @group)
+  claim @group == old @group
+  claim @finding == old @finding or @finding is :solved(_)
+
+  if @finding is :impossible or @group.cell_count(1) > most_bank_cells { return }
+  (inner, outer) = @group.banks_and_others()
+  fewest = inner.count(goal => not goal.is_met())
+  if inner.size < 2 or (@finding is :solved(changes) and changes.size == fewest) { return }
+
+  var run_limit = most_bank_cells
+  while @group.cell_count(run_limit) > most_bank_cells { run_limit /= 2 }
+  steps = if @finding is :undecided { bank_steps } else { bank_steps_with_patch }
+  answer = {
+    budget.spend(1)  // Once it's used up, no more trials begin.
+    budget.trial(steps, (edit trial) => {
+      cells = @group.cells(job, run_limit, variation: 0, edit trial)
+      banks.one_byte_each(inner, outer, cells, edit trial)
+    })
+  } catch _ {
+    none
+  }
+
+  if answer is some(changes) { @finding = :solved(changes) }
 }
 
 // This is about what it takes to eliminate a cell and pass through it once.
