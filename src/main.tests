@@ -940,3 +940,24 @@ test "two banks under a sum of words are mended by a byte each" with scenarios {
       == CommandResult { stdout: "0x0008: 7e -> 7c\n0x0012: 7e -> 7c\n{verdict}" }
   })
 }
+
+test "one sum that's stored in its own range takes a few bytes" with scenarios {
+  checks = "check a sum32 over 0-0xffff at 0xfffc little\nspare 0xfffc-0xffff 0xf000-0xf0ff"
+  masked = """
+    check a sum32 over 0x0-0x14 at 0x11 little
+    spare 16-16
+    spare 18-18 mask 0x2f
+    spare 19-20 mask 0x2e
+    """
+
+  verdict = "balanced: every check passes with 4 bytes changed\n"
+  patch = "0x0010: 7e -> 30\n0x0012: 2e -> 04\n0x0013: 2e -> 00\n0x0014: 2e -> 00\n"
+  with_checks(checks, () => {
+    write_file("rom", concat(["8 BALLS ".repeat(7680), List.filled(4096, u8(0xff))]))
+    expect run_command("rom checks").stdout.lines().last() == verdict.trim()
+
+    write_file("rom", "8 BALLS 8 BALLS ~....")
+    write_file("checks", masked)
+    expect run_command("rom checks") == CommandResult { stdout: patch + verdict }
+  })
+}
