@@ -1,4 +1,5 @@
 // Finds a ROM that passes every check, or says which checks stand in the way.
+import ./budget { Budget }
 import ./checks { Span }
 import ./checksums
 import ./equations { Goal }
@@ -7,7 +8,6 @@ import ./job { Job }
 import ./ordering
 import ./rounds { Rounds, is_group_of, was_refuted }
 import ./shrinking
-import ./budget { Budget }
 
 pub data Unsolved {
   // These are the checks that failed in the given ROM, and that no patch was found for.
@@ -96,7 +96,7 @@ pub fn balance(job: Job, deadline: MonotonicTime) -> Outcome {
 }
 
 // This is about a third of a second's work, however many groups there are.
-const steps_for_all_banks = 100_000_000
+const steps_for_all_shortcuts = 100_000_000
 
 // Each group gets a round in turn, so that a hard one can't use up the time of an easy one.
 fn take_turns(edit searches: [Rounds], job: Job, deadline: MonotonicTime) {
@@ -106,10 +106,10 @@ fn take_turns(edit searches: [Rounds], job: Job, deadline: MonotonicTime) {
 
   claim every search in searches { is_justified(job, search) }
 
-  var bank_budget = Budget.new(steps_for_all_banks, deadline)
+  var shortcut_budget = Budget.new(steps_for_all_shortcuts, deadline)
   for edit search in searches {
     if not search.run_next(job, deadline) { return }
-    search.try_banks(job, edit bank_budget)
+    search.try_shortcut(job, edit shortcut_budget)
   }
 
   while searches.any(search => search.finding is :undecided) {

@@ -13,11 +13,13 @@ pub data Change { cell: Cell, flips: u8 }
 
 pub type Finding = undecided | solved(List<Change>) | impossible
 
+const first_run_limit = 4
+
 pub type Rounds {
   pub readonly group: Group,
   pub readonly finding: Finding = :undecided,
   steps: Int = 200_000,
-  run_limit: Int = 4,
+  run_limit: Int = first_run_limit,
   variation: Int = 0,
   grain: Grain = :bytes,
 }
@@ -75,38 +77,62 @@ pub fn Rounds.run_next(edit self, job: Job, deadline: MonotonicTime) -> Bool {
   true
 }
 
-// These keep the try at one byte for each bank to a tenth of a second, and to far less if there's
-// already a patch.
+// A shortcut gets about a tenth of a second, and far less where that's unlikely to pay.
+const long_shortcut_steps = 30_000_000
+const short_shortcut_steps = 2_000_000
 const most_bank_cells = 16_384
-const bank_steps = 30_000_000
-const bank_steps_with_patch = 2_000_000
 
-// If the group has several banks, and one byte in each would mend it, that becomes its patch.
-// Running out of steps or time here only means that the group stays as it is.
-pub fn Rounds.try_banks(edit self, job: Job, edit budget: Budget) {
+// Tries for a small patch in a way that only suits some groups. If that finds none, or runs out of
+// steps or time, the rounds go on as if it hadn't been tried.
+pub fn Rounds.try_shortcut(edit self, job: Job, edit budget: Budget) {
   proved require is_group_of(job, @group)
   claim @group == old @group
   claim @finding == old @finding or @finding is :solved(_)
 
-  if @finding is :impossible or @group.cell_count(1) > most_bank_cells { return }
-  (inner, outer) = @group.banks_and_others()
-  fewest = inner.count(goal => not goal.is_met())
-  if inner.size < 2 or (@finding is :solved(changes) and changes.size == fewest) { return }
-
-  var run_limit = most_bank_cells
-  while @group.cell_count(run_limit) > most_bank_cells { run_limit /= 2 }
-  steps = if @finding is :undecided { bank_steps } else { bank_steps_with_patch }
+  if @finding is :impossible { return }
+  has_patch = @finding is :solved(_)
   answer = {
     budget.spend(1)  // Once it's used up, no more trials begin.
-    budget.trial(steps, (edit trial) => {
-      cells = @group.cells(job, run_limit, variation: 0, edit trial)
-      banks.one_byte_each(inner, outer, cells, edit trial)
-    })
+    if slicing.has_uneven_weights(@group.goals) {
+      if has_patch { return }
+      budget.trial(short_shortcut_steps, (edit trial) => @heaviest_first(job, edit trial))
+    } else {
+      steps = if has_patch { short_shortcut_steps } else { long_shortcut_steps }
+      budget.trial(steps, (edit trial) => @one_byte_each(job, edit trial))
+    }
   } catch _ {
     none
   }
 
   if answer is some(changes) { @finding = :solved(changes) }
+}
+
+// Starting with few cells keeps the patch small, since shrinking can't bring in an unchanged one.
+fn Rounds.heaviest_first(self, job: Job, edit budget: Budget) -> List<Change>? {
+  proved require is_group_of(job, @group)
+
+  var run_limit = first_run_limit
+  loop {
+    cells = @group.cells(job, run_limit, variation: 0, edit budget)
+    no_flips = List.filled(cells.size, u8(0))
+    answer = changes_for(@group.goals, cells, no_flips, :heaviest_bytes, edit budget)
+    if answer is not none or @group.has_no_run_over(run_limit) { return answer }
+    run_limit *= 2
+  }
+}
+
+fn Rounds.one_byte_each(self, job: Job, edit budget: Budget) -> List<Change>? {
+  proved require is_group_of(job, @group)
+
+  if @group.cell_count(1) > most_bank_cells { return none }
+  (inner, outer) = @group.banks_and_others()
+  fewest = inner.count(goal => not goal.is_met())
+  if inner.size < 2 or (@finding is :solved(changes) and changes.size == fewest) { return none }
+
+  var run_limit = most_bank_cells
+  while @group.cell_count(run_limit) > most_bank_cells { run_limit /= 2 }
+  cells = @group.cells(job, run_limit, variation: 0, edit budget)
+  banks.one_byte_each(inner, outer, cells, edit budget)
 }
 
 // This is about what it takes to eliminate a cell and pass through it once.
@@ -153,11 +179,7 @@ pub fn changes_for(
   claim if succeeds and result is none { search.solve returned none }
 
   system = System.new(goals, cells, edit budget)
-  all_flips = try match grain {
-    :bytes => search.solve(system, favorites, edit budget)
-    :bits => slicing.solve(system, favorites, edit budget)
-  }
-
+  all_flips = try slicing.solve(system, favorites, grain, edit budget)
   var changes = List<Change>()
   for index, flips in all_flips {
     if flips != 0 { changes.push(Change { cell: cells[index], flips }) }

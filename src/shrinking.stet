@@ -12,6 +12,9 @@ const total_steps = 150_000_000
 const trial_steps = 1_000_000
 const trial_steps_per_cell = 1000
 
+// This is a stored value and a few more bytes. In a larger patch, most cells weigh the same.
+const most_heaviest_cells = 8
+
 // Solves the goals again with fewer and fewer of the cells that were changed.
 pub fn smaller_patch(search: Rounds, deadline: MonotonicTime) -> List<Change> {
   :solved(changes) = search.finding else panic("only a group that was solved has a patch")
@@ -32,6 +35,7 @@ fn reduce_from(
   deadline: MonotonicTime,
 ) -> List<Change> {
   var budget = Budget.new(total_steps, deadline)
+  is_uneven = slicing.has_uneven_weights(goals)
   reduce(changes, kept => {
     cells = kept.map(change => change.cell)
     favorites = match start {
@@ -39,7 +43,9 @@ fn reduce_from(
       :last_answer => kept.map(change => change.flips)
     }
 
-    for grain in grains_for(goals) {
+    var grains = grains_for(goals)
+    if is_uneven and cells.size <= most_heaviest_cells { grains.push(:heaviest_bytes) }
+    for grain in grains {
       answer = budget.trial(steps_for(cells), (edit trial) => {
         changes_for(goals, cells, favorites, grain, edit trial)
       })

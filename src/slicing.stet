@@ -1,29 +1,47 @@
-// Cuts the last few cells of each sum into single bits, and puts the least significant ones first.
+// Rearranges the cells for a search. Mainly, it cuts the last few cells of each sum into single
+// bits, and puts the least significant ones first.
 //
 // A search by whole bytes only meets a sum of words together with an XOR or a CRC by luck, since it
 // learns that a word was wrong at the very end. By bits, it works as long addition does: each
 // column is settled before the next, and a CRC's forced bits are confined to the top few columns.
 import ./budget { Budget }
 import ./equations { Addend, Cell, Goal, SumEquation, System, Toggle, XorEquation, combined }
+import ./ranges { spans_of }
 import ./search
 
-// Whether a search takes a byte or a bit at a time. Either finds a solution if there is one, but
-// each is quick on some jobs that the other can't finish.
-pub type Grain = bytes | bits
+// Whether a search takes a byte at a time, a bit at a time, or the bytes of one sum from the
+// heaviest down. Any finds a solution if there is one, but each is quick on some jobs that the
+// others can't finish.
+pub type Grain = bytes | bits | heaviest_bytes
 
-// Returns the grains that are worth trying, in order.
+// Returns the grains that are worth trying in every round, in order.
 pub fn grains_for(goals: [Goal]) -> List<Grain> {
   has_words = goals.any(goal => goal.check.formula is :sum(sum) and sum.word_size > 1)
   if has_words { [:bytes, :bits] } else { [:bytes] }
 }
 
+// Whether the goals are one sum of bytes that reads its own stored value. Each byte of that value
+// then counts some 256 times as much as the next, so the order that they're searched in matters.
+pub fn has_uneven_weights(goals: [Goal]) -> Bool {
+  [Goal { check, .. }] = goals else return false
+  stored = check.stored_spans()
+  check.formula is :sum(sum)
+    and sum.word_size < check.size
+    and spans_of(check.ranges).any(span => stored.any(own => own.overlaps(span)))
+}
+
 // Takes and returns the same as `search.solve`.
-pub fn solve(system: System, favorites: [u8], edit budget: Budget) -> List<u8>? {
+pub fn solve(take system: System, favorites: [u8], grain: Grain, edit budget: Budget) -> List<u8>? {
   require favorites.size == system.cells.size
   claim if succeeds { Budget.spend never failed }
   claim if succeeds and result is none { search.solve returned none }
 
-  pieces = pieces_of(system, edit budget)
+  pieces = match grain {
+    :bytes => return search.solve(system, favorites, edit budget)
+    :bits => pieces_of(system, edit budget)
+    :heaviest_bytes => heaviest_first(system)
+  }
+
   piece_flips = try search.solve(
     sliced(system, pieces, edit budget),
     pieces.map(piece => favorites[piece.source]),
@@ -41,6 +59,19 @@ const cells_to_slice = 16
 
 // Some of the permitted bits of the cell at `source`. Pieces are searched in the order of `place`.
 data Piece { source: Size, mask: u8, place: (Int, Int) }
+
+// Keeps each cell whole. What the lighter cells can reach then leaves each heavy one few values.
+fn heaviest_first(system: System) -> List<Piece> {
+  var weights = List.filled(system.cells.size, 0)
+  for addend in system.sums[0].addends { weights[addend.cell] = Int(i32.wrap(addend.weight)).abs() }
+  var pieces = List<Piece>()
+  for source, cell in system.cells {
+    pieces.push(Piece { source, mask: cell.mask, place: (-weights[source], source) })
+  }
+
+  pieces.sort_by(piece => piece.place)
+  pieces
+}
 
 // Every permitted bit is in exactly one piece.
 fn pieces_of(system: System, edit budget: Budget) -> List<Piece> {

@@ -38,7 +38,9 @@ test "finds a solution exactly when trying every setting does" (
   var rng = random.new(seed), budget = ample_budget()
   puzzle = model.small_puzzle(edit rng, shape)
   cells = cells_of(puzzle)
-  answer = solve(system_of(puzzle, cells), List.filled(cells.size, favorite), edit budget)
+  has_sum = puzzle.checks.any(check => check.formula is :sum(_))
+  grain = if has_sum { each(Grain.bits, Grain.heaviest_bytes) } else { Grain.bits }
+  answer = solve(system_of(puzzle, cells), List.filled(cells.size, favorite), grain, edit budget)
   expect (answer is not none) == model.can_pass(puzzle.checks, puzzle.rom, puzzle.permitted)
   flips = answer else return
   var rom = copy puzzle.rom
