@@ -6,24 +6,20 @@ None.
 ## Rules that must always hold
 1. No bit changes unless I marked it as spare. A stored value too changes only if it's spare.
 2. My own patch is kept exactly, even where it lies in spare space. `keep` and `--original` name it, and either wins over `spare`. A byte that differs from the original never changes, even if an earlier balancing made it differ.
-3. No ROM is written, and no patch printed, until every check has been recomputed on the result and passes.
-4. A ROM that already passes is left alone.
-5. "Impossible" means that no setting of the spare bits passes. Running out of time is never called that.
-6. My input files are never changed, a save never removes one from where I gave it, and the output is never left half written. An input that's moved during a run isn't protected.
-7. What `--out` receives is exactly the ROM that passed every check, with no report mixed in.
-8. The `kept` line ends a report with no patch, unless it would list nothing. It lists exactly the bytes that have a spare bit, are in no `keep` line, differ from the original, and are read by a check that an `impossible` or `timed out` line names, or hold part of its stored value.
-9. A set's `--out` folder appears whole or not at all, even after a crash or a full disk. Its chips, put at their addresses, pass every check together.
-10. A byte is the same byte by its CPU address and by its chip's name and offset. Rules 1 and 2 hold whichever form a line uses.
-11. Replacing just the chips that `burn` names turns the original set into the one that passed.
-12. After exit 0, a set's `--out` folder holds exactly the set that passed, with nothing left from an earlier run.
-13. A run that finds no patch never costs me my last good set.
-14. A job that an earlier version balanced in good time still is.
+3. A byte is the same byte by its CPU address and by its chip's name and offset, so rules 1 and 2 hold whichever form a line uses.
+4. No ROM is written, and no patch printed, until every check has been recomputed on the result and passes. What `--out` receives is exactly that result, with no report mixed in. A set's chips, put at their addresses, pass every check together.
+5. A ROM that already passes is left alone.
+6. "Impossible" means that no setting of the spare bits passes. Running out of time is never called that.
+7. My input files are never changed, and a save never removes one from where I gave it, unless I move it during the run.
+8. The output appears whole or not at all, even after a crash or a full disk. After exit 0, it has nothing left from an earlier run. A run that finds no patch leaves it as it was.
+9. The `kept` line ends a report with no patch, unless it would list nothing. It lists exactly the bytes that have a spare bit, are in no `keep` line, differ from the original, and are read by a check that an `impossible` or `timed out` line names, or hold part of its stored value.
+10. Replacing just the chips that `burn` names turns the original set into the one that passed.
 
 ## Other rules
-- If the ROM already passes, `--out` gets an exact copy. If no patch is found, a file that's already there is left as it was.
+- If the ROM already passes, `--out` gets an exact copy.
 - For one ROM, an `--out` that is standard output is refused before the inputs are read. That includes `-o /dev/null >/dev/null`, and `-o /dev/tty` whenever standard output is a terminal.
 - Without `--replace`, a set's `--out` already exists if anything has its name, even an empty folder, a broken link, an input or standard output. If the name is taken during the search, what's there is left alone, and the exit code is 4.
-- `--replace` is refused for a folder that is or holds an input, since rule 6 wins, and without `--out`, even for one ROM.
+- `--replace` is refused for a folder that is or holds an input, since rule 7 wins, and without `--out`, even for one ROM.
 - With `--replace`, a link to a folder isn't a folder, even with `/` or `/.` after its name. A folder that takes the name during the search is replaced too. Anything else that does is left alone, and the exit code is 4.
 - `--replace` removes the links in the old folder, and not what they lead to. A file there that standard output is redirected to goes with the rest. The new folder can lose some of the old one's permissions (770 becomes 750), and replacing one that's shared with another group may fail with exit 4.
 - An input may lead through a symbolic link that a save would remove. So a run is refused with exit 2 if an input is given by way of any link (or with `..` after a name), and there's a link in `.partial-tree-of-NAME`, or in a replaced `--out` that lies inside an input's folder. A chip that's a link counts too, if that place lies inside its folder.
