@@ -258,14 +258,14 @@ spec fn extends(run: Run, earlier: Run) -> Bool {
 
 pub fn Group.is_met(self) -> Bool { @goals.all(goal => goal.is_met()) }
 
-pub fn Group.spare_byte_count(self) -> Int { @runs.sum(run => run.span.end - run.span.start) }
+pub fn Group.spare_byte_count(self) -> Int { @runs.sum(run => run.span.size()) }
 
 pub fn Group.cell_count(self, run_limit: Int) -> Int {
-  @runs.sum(run => min(run.span.end - run.span.start, run_limit))
+  @runs.sum(run => min(run.span.size(), run_limit))
 }
 
 pub fn Group.has_no_run_over(self, run_limit: Int) -> Bool {
-  @runs.all(run => run.span.end - run.span.start <= run_limit)
+  @runs.all(run => run.span.size() <= run_limit)
 }
 
 // Returns some goals that share no spare bytes with each other, and then the rest. Those with the

@@ -136,7 +136,7 @@ fn span_text(span: Span, board: Board, rom_digits: Size) -> Text {
 
 fn range_text(span: Span, digits: Size) -> Text {
   first = "0x{span.start.hex(digits)}"
-  if span.end - span.start == 1 { first } else { "{first}-0x{(span.end - 1).hex(digits)}" }
+  if span.size() == 1 { first } else { "{first}-0x{(span.end - 1).hex(digits)}" }
 }
 
 fn listed(names: [Text]) -> Text {
