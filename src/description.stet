@@ -140,16 +140,18 @@ fn Line.value(edit self, keyword: Str, size: WordSize) -> u32 {
   u32(value)
 }
 
-fn is_name(word: Str) -> Bool {
-  word.bytes.all(c => c.is_letter() or c.is_digit() or c is '_' | '-' | '.')
+// `owner` is what has the name, and `wanted` is what to ask for if the line ends.
+fn Line.name(edit self, owner: Str, wanted: Str) -> Text {
+  name = @word(wanted)
+  if not name.bytes.all(c => c.is_letter() or c.is_digit() or c is '_' | '-' | '.') {
+    fail @mistake("{owner}'s name can only have ASCII letters, digits, '_', '-' and '.'")
+  }
+
+  name
 }
 
 fn Line.socket(edit self) -> Socket {
-  name = @word("a chip's file")
-  if not is_name(name) {
-    fail @mistake("a chip's name can only have ASCII letters, digits, '_', '-' and '.'")
-  }
-
+  name = @name(owner: "a chip", wanted: "a chip's file")
   if not (name[0].is_letter() or name[0].is_digit()) {
     fail @mistake("a chip's name has to begin with a letter or a digit")
   }
@@ -294,11 +296,7 @@ fn Line.clause(edit self, family: Family, earlier: [Clause]) -> Clause? {
 }
 
 fn Line.check(edit self, memory: Memory) -> Check {
-  name = @word("a check's name")
-  if not is_name(name) {
-    fail @mistake("a check's name can only have ASCII letters, digits, '_', '-' and '.'")
-  }
-
+  name = @name(owner: "a check", wanted: "a check's name")
   (family, size) = @kind()
   var given = List<Clause>(), ranges = List<Range>(), expected: Expected? = none
   var order = ByteOrder.big, init = u32(0), sum = Sum {}, crc = Crc { poly: 0 }
