@@ -68,19 +68,7 @@ pub fn smaller_conflict(
   claim result == goals or was_refuted(job, result)
 
   var budget = Budget.new(total_steps, deadline)
-
-  // This is `reduce`, written out so that its loop can have invariants.
-  var reduction = Reduction.new(goals)
-  while reduction.next_try() is some(rest) {
-    invariant are_goals_of(job, reduction.items)
-
-    // The goals only give way to fewer that have been refuted themselves.
-    invariant reduction.items == goals or was_refuted(job, reduction.items)
-
-    reduction.record(conflict_among(rest, job, spares, edit budget) catch _ { break })
-  }
-
-  reduction.items
+  reduce(goals, rest => conflict_among(rest, job, spares, edit budget))
 }
 
 fn conflict_among(goals: [Goal], job: Job, spares: Spares, edit budget: Budget) -> List<Goal>? {
@@ -119,36 +107,23 @@ fn steps_for(cells: [Cell]) -> Int { trial_steps + cells.size * trial_steps_per_
 
 fn no_flips(cells: [Cell]) -> List<u8> { List.filled(cells.size, u8(0)) }
 
-// `retry` is given some of the items, and returns those that it needs, or none if they won't do.
-fn reduce<T: Copy + Owned>(
+// Leaves out half of the items at a time, then a quarter, and so on down to one. `retry` is given
+// the rest, and returns those that it needs, or none if they won't do. This is inline to keep
+// the proof of `smaller_conflict` short.
+inline fn reduce<T: Copy + Owned>(
   take items: List<T>,
   retry: fn([T]) -> List<T>? fails Stopped,
 ) -> List<T> {
-  var reduction = Reduction.new(items)
-  while reduction.next_try() is some(rest) {
-    reduction.record(retry(rest) catch _ { break })
+  var count = items.size
+  while count > 1 {
+    count = min(count, items.size).ceil_div(2)
+    var start = 0
+    while start < items.size {
+      rest = items[..start] + items[min(start + count, items.size)..]
+      needed = retry(rest) catch _ { return items }
+      if needed is some(fewer) { items = fewer } else { start += count }
+    }
   }
 
-  reduction.items
-}
-
-// Leaves out half of the items at a time, then a quarter, and so on down to one.
-type Reduction<T> { items: List<T>, start: Size, count: Size }
-
-fn Reduction.new<T: Copy + Owned>(take items: List<T>) -> Reduction<T> {
-  size = items.size
-  Reduction { items, start: size, count: size }
-}
-
-fn Reduction.next_try<T: Copy + Owned>(edit self) -> List<T>? {
-  while @start >= @items.size {
-    if @count <= 1 { return none }
-    (@start, @count) = (0, min(@count, @items.size).ceil_div(2))
-  }
-
-  @items[..@start] + @items[min(@start + @count, @items.size)..]
-}
-
-fn Reduction.record<T: Copy + Owned>(edit self, needed: List<T>?) {
-  if needed is some(fewer) { @items = fewer } else { @start += @count }
+  items
 }
