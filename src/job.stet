@@ -23,6 +23,13 @@ pub fn Job.new(take rom: List<u8>, take original: List<u8>?, description: Descri
   require if original is some(bytes) { bytes.size == rom.size }
   claim result.rom == old rom and result.original == old original and result.obeys(description)
 
+  // Whatever the description says, a byte that differs from the original can't change.
+  claim if result.original is some(bytes) {
+    every at, byte in bytes {
+      if byte != result.rom[at] { result.permitted[at] == 0 }
+    }
+  }
+
   var permitted = spare_masks(description.spares, rom.size)
   forbid_spans(edit permitted, description.kept)
   held_back = if original is some(bytes) {

@@ -206,17 +206,6 @@ fn load_rom(options: Options) -> Job {
     }
   }
 
-  // Whatever the description says, a byte that differs from the original can't change.
-  claim if succeeds and options.original is some(file) {
-    any io.read(path) returned original {
-      identical(path, file.path())
-        and original.size == result.rom.size
-        and every at, byte in original {
-          if byte != result.rom[at] { result.permitted[at] == 0 }
-        }
-    }
-  }
-
   if options.out is some(out) {
     if is_standard_output(out.path()) { fail bad_input("--out is standard output") }
     refuse_if_input(out.path(), options)
