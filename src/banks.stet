@@ -6,8 +6,7 @@
 // the banks can do to the other checks, and looks for two entries that fit. It tries no other kind
 // of patch, so finding none says nothing about whether there is one.
 import ./budget { Budget }
-import ./equations { Cell, Goal, System }
-import ./rounds { Change }
+import ./equations { Cell, Change, Goal, System }
 
 pub fn one_byte_each(
   banks: [Goal],

@@ -16,6 +16,9 @@ pub fn Cell.units(self, byte: u8) -> u32 { u32(byte & @mask) >> @shift() }
 
 pub inline fn Cell.change_to(self, byte: u8) -> u32 { @units(byte) -% @units(@value) }
 
+// One byte of a patch.
+pub data Change { cell: Cell, flips: u8 }
+
 // Flipping bit b of the cell at this position toggles `by_bit[b]`.
 pub data Toggle { cell: Size, by_bit: [u32; 8] }
 

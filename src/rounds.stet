@@ -3,13 +3,11 @@
 import random
 import ./banks
 import ./budget { Budget, Stopped }
-import ./equations { Cell, Goal, System }
+import ./equations { Cell, Change, Goal, System }
 import ./groups { Group }
 import ./job { Job }
 import ./search
 import ./slicing { Grain, grains_for }
-
-pub data Change { cell: Cell, flips: u8 }
 
 pub type Finding = undecided | solved(List<Change>) | impossible
 

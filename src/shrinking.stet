@@ -1,10 +1,10 @@
 // Makes an answer smaller, once there is one. Running out of steps or time here only means that the
 // answer stays as it is.
 import ./budget { Budget, Stopped }
-import ./equations { Cell, Goal }
+import ./equations { Cell, Change, Goal }
 import ./groups { Group, Spares }
 import ./job { Job }
-import ./rounds { Change, Rounds, are_goals_of, changes_for, is_group_of, was_refuted }
+import ./rounds { Rounds, are_goals_of, changes_for, is_group_of, was_refuted }
 import ./slicing { grains_for }
 
 // The total for one pass is about half a second's work. No one trial may take much of it.
