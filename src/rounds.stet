@@ -7,7 +7,7 @@ import ./equations { Cell, Change, Goal, System }
 import ./groups { Group }
 import ./job { Job }
 import ./search
-import ./slicing { Grain, grains_for }
+import ./slicing { Grain, Weighting }
 
 pub type Finding = undecided | solved(List<Change>) | impossible
 
@@ -15,6 +15,7 @@ const first_run_limit = 4
 
 pub type Rounds {
   pub readonly group: Group,
+  pub readonly weighting: Weighting,
   pub readonly finding: Finding = :undecided,
   steps: Int = 200_000,
   run_limit: Int = first_run_limit,
@@ -22,7 +23,9 @@ pub type Rounds {
   grain: Grain = :bytes,
 }
 
-pub fn Rounds.new(take group: Group) -> Rounds { Rounds { group } }
+pub fn Rounds.new(take group: Group) -> Rounds {
+  Rounds { weighting: slicing.weighting_of(group.goals), group }
+}
 
 // These are checks of the job, with their values in its ROM.
 pub spec fn are_goals_of(job: Job, goals: [Goal]) -> Bool {
@@ -91,7 +94,7 @@ pub fn Rounds.try_shortcut(edit self, job: Job, edit budget: Budget) {
   has_patch = @finding is :solved(_)
   answer = {
     budget.spend(1)  // Once it's used up, no more trials begin.
-    if slicing.has_uneven_weights(@group.goals) {
+    if @weighting == :uneven {
       if has_patch { return }
       budget.trial(short_shortcut_steps, (edit trial) => @heaviest_first(job, edit trial))
     } else {
@@ -148,7 +151,7 @@ fn Rounds.favorites(self, cells: [Cell]) -> List<u8> {
 
 fn Rounds.try_harder(edit self, cell_count: Size, spent: Int) {
   // The same cells are tried by bits before anything else changes.
-  if @grain == :bytes and grains_for(@group.goals).has(:bits) {
+  if @grain == :bytes and @weighting.grains.has(:bits) {
     @grain = :bits
     return
   }

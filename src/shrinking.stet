@@ -5,7 +5,7 @@ import ./equations { Cell, Change, Goal }
 import ./groups { Group, Spares }
 import ./job { Job }
 import ./rounds { Rounds, are_goals_of, changes_for, is_group_of, was_refuted }
-import ./slicing { grains_for }
+import ./slicing
 
 // The total for one pass is about half a second's work. No one trial may take much of it.
 const total_steps = 150_000_000
@@ -13,29 +13,28 @@ const trial_steps = 1_000_000
 const trial_steps_per_cell = 1000
 
 // This is a stored value and a few more bytes. In a larger patch, most cells weigh the same.
-const most_heaviest_cells = 8
+const most_cells_in_short_patch = 8
 
 // Solves the goals again with fewer and fewer of the cells that were changed.
 pub fn smaller_patch(search: Rounds, deadline: MonotonicTime) -> List<Change> {
   :solved(changes) = search.finding else panic("only a group that was solved has a patch")
-  fewer = reduce_from(:no_flips, search.group.goals, changes, deadline)
+  fewer = reduce_from(:no_flips, search, changes, deadline)
   if not search.starts_at_random() { return fewer }
 
   // Starting afresh drops the most cells at once, but it has already failed on this group. So
   // nearly every cell may still be changed, while the answer itself needs only a little mending.
-  reduce_from(:last_answer, search.group.goals, fewer, deadline)
+  reduce_from(:last_answer, search, fewer, deadline)
 }
 
 type Start = no_flips | last_answer
 
 fn reduce_from(
   start: Start,
-  goals: [Goal],
+  search: Rounds,
   changes: [Change],
   deadline: MonotonicTime,
 ) -> List<Change> {
   var budget = Budget.new(total_steps, deadline)
-  is_uneven = slicing.has_uneven_weights(goals)
   reduce(changes, kept => {
     cells = kept.map(change => change.cell)
     favorites = match start {
@@ -43,11 +42,11 @@ fn reduce_from(
       :last_answer => kept.map(change => change.flips)
     }
 
-    var grains = grains_for(goals)
-    if is_uneven and cells.size <= most_heaviest_cells { grains.push(:heaviest_bytes) }
+    is_short = cells.size <= most_cells_in_short_patch
+    grains = if is_short { search.weighting.short_patch_grains } else { search.weighting.grains }
     for grain in grains {
       answer = budget.trial(steps_for(cells), (edit trial) => {
-        changes_for(goals, cells, favorites, grain, edit trial)
+        changes_for(search.group.goals, cells, favorites, grain, edit trial)
       })
 
       if answer is not none { return answer }
@@ -92,7 +91,7 @@ fn is_refuted(group: Group, job: Job, edit budget: Budget) -> Bool {
 
   budget.spend(group.spare_byte_count())
   cells = group.cells(job, run_limit: job.rom.size, variation: 0, edit budget)
-  for grain in grains_for(group.goals) {
+  for grain in slicing.weighting_of(group.goals).grains {
     answer = budget.trial(steps_for(cells), (edit trial) => {
       changes_for(group.goals, cells, no_flips(cells), grain, edit trial) is none
     })

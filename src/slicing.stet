@@ -14,15 +14,22 @@ import ./search
 // others can't finish.
 pub type Grain = bytes | bits | heaviest_bytes
 
-// Returns the grains that are worth trying in every round, in order.
-pub fn grains_for(goals: [Goal]) -> List<Grain> {
+// How the bytes of a group's sums are weighted, and the grains that are then worth trying, in
+// order. Every round tries `grains`, and shrinking tries `short_patch_grains` on a short patch.
+pub table Weighting | grains: List<Grain> | short_patch_grains: List<Grain> {
+  plain             | [:bytes]            | [:bytes]
+  words             | [:bytes, :bits]     | [:bytes, :bits]
+  uneven            | [:bytes]            | [:bytes, :heaviest_bytes]
+}
+
+pub fn weighting_of(goals: [Goal]) -> Weighting {
   has_words = goals.any(goal => goal.check.formula is :sum(sum) and sum.word_size > 1)
-  if has_words { [:bytes, :bits] } else { [:bytes] }
+  if has_words { :words } else if has_uneven_weights(goals) { :uneven } else { :plain }
 }
 
 // Whether the goals are one sum of bytes that reads its own stored value. Each byte of that value
 // then counts some 256 times as much as the next, so the order that they're searched in matters.
-pub fn has_uneven_weights(goals: [Goal]) -> Bool {
+fn has_uneven_weights(goals: [Goal]) -> Bool {
   [Goal { check, .. }] = goals else return false
   stored = check.stored_spans()
   check.formula is :sum(sum)
@@ -33,13 +40,16 @@ pub fn has_uneven_weights(goals: [Goal]) -> Bool {
 // Takes and returns the same as `search.solve`.
 pub fn solve(take system: System, favorites: [u8], grain: Grain, edit budget: Budget) -> List<u8>? {
   require favorites.size == system.cells.size
+  require if grain == :heaviest_bytes { not system.sums.is_empty() }
   claim if succeeds { Budget.spend never failed }
   claim if succeeds and result is none { search.solve returned none }
 
   pieces = match grain {
     :bytes => return search.solve(system, favorites, edit budget)
     :bits => pieces_of(system, edit budget)
-    :heaviest_bytes => heaviest_first(system)
+
+    // Only uneven weights get this grain, and they come from just one sum.
+    :heaviest_bytes => pieces_by_weight(system.cells, system.sums[0])
   }
 
   piece_flips = try search.solve(
@@ -61,11 +71,11 @@ const cells_to_slice = 16
 data Piece { source: Size, mask: u8, place: (Int, Int) }
 
 // Keeps each cell whole. What the lighter cells can reach then leaves each heavy one few values.
-fn heaviest_first(system: System) -> List<Piece> {
-  var weights = List.filled(system.cells.size, 0)
-  for addend in system.sums[0].addends { weights[addend.cell] = Int(i32.wrap(addend.weight)).abs() }
+fn pieces_by_weight(cells: [Cell], sum: SumEquation) -> List<Piece> {
+  var weights = List.filled(cells.size, 0)
+  for addend in sum.addends { weights[addend.cell] = Int(i32.wrap(addend.weight)).abs() }
   var pieces = List<Piece>()
-  for source, cell in system.cells {
+  for source, cell in cells {
     pieces.push(Piece { source, mask: cell.mask, place: (-weights[source], source) })
   }
 
