@@ -7,6 +7,7 @@ import ./groups { Spares }
 import ./job { Job }
 import ./ordering
 import ./rounds { Rounds, is_group_of, was_refuted }
+import ./shortcuts
 import ./shrinking
 
 pub data Unsolved {
@@ -109,7 +110,7 @@ fn take_turns(edit searches: [Rounds], job: Job, deadline: MonotonicTime) {
   var shortcut_budget = Budget.new(steps_for_all_shortcuts, deadline)
   for edit search in searches {
     if not search.run_next(job, deadline) { return }
-    search.try_shortcut(job, edit shortcut_budget)
+    shortcuts.attempt(edit search, job, edit shortcut_budget)
   }
 
   while searches.any(search => search.finding is :undecided) {

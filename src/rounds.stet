@@ -1,7 +1,6 @@
 // Searches one group in rounds. The first has a few cells and a few steps, and later ones have
 // more.
 import random
-import ./banks
 import ./budget { Budget, Stopped }
 import ./equations { Cell, Change, Goal, System }
 import ./groups { Group }
@@ -11,7 +10,7 @@ import ./slicing { Grain, Weighting }
 
 pub type Finding = undecided | solved(List<Change>) | impossible
 
-const first_run_limit = 4
+pub const first_run_limit = 4
 
 pub type Rounds {
   pub readonly group: Group,
@@ -78,63 +77,8 @@ pub fn Rounds.run_next(edit self, job: Job, deadline: MonotonicTime) -> Bool {
   true
 }
 
-// A shortcut gets about a tenth of a second, and far less where that's unlikely to pay.
-const long_shortcut_steps = 30_000_000
-const short_shortcut_steps = 2_000_000
-const most_bank_cells = 16_384
-
-// Tries for a small patch in a way that only suits some groups. If that finds none, or runs out of
-// steps or time, the rounds go on as if it hadn't been tried.
-pub fn Rounds.try_shortcut(edit self, job: Job, edit budget: Budget) {
-  proved require is_group_of(job, @group)
-  claim @group == old @group
-  claim @finding == old @finding or @finding is :solved(_)
-
-  if @finding is :impossible { return }
-  has_patch = @finding is :solved(_)
-  answer = {
-    budget.spend(1)  // Once it's used up, no more trials begin.
-    if @weighting == :uneven {
-      if has_patch { return }
-      budget.trial(short_shortcut_steps, (edit trial) => @heaviest_first(job, edit trial))
-    } else {
-      steps = if has_patch { short_shortcut_steps } else { long_shortcut_steps }
-      budget.trial(steps, (edit trial) => @one_byte_each(job, edit trial))
-    }
-  } catch _ {
-    none
-  }
-
-  if answer is some(changes) { @finding = :solved(changes) }
-}
-
-// Starting with few cells keeps the patch small, since shrinking can't bring in an unchanged one.
-fn Rounds.heaviest_first(self, job: Job, edit budget: Budget) -> List<Change>? {
-  proved require is_group_of(job, @group)
-
-  var run_limit = first_run_limit
-  loop {
-    cells = @group.cells(job, run_limit, variation: 0, edit budget)
-    no_flips = List.filled(cells.size, u8(0))
-    answer = changes_for(@group.goals, cells, no_flips, :heaviest_bytes, edit budget)
-    if answer is not none or @group.has_no_run_over(run_limit) { return answer }
-    run_limit *= 2
-  }
-}
-
-fn Rounds.one_byte_each(self, job: Job, edit budget: Budget) -> List<Change>? {
-  proved require is_group_of(job, @group)
-
-  if @group.cell_count(1) > most_bank_cells { return none }
-  (inner, outer) = @group.banks_and_others()
-  fewest = inner.count(goal => not goal.is_met())
-  if inner.size < 2 or (@finding is :solved(changes) and changes.size == fewest) { return none }
-
-  var run_limit = most_bank_cells
-  while @group.cell_count(run_limit) > most_bank_cells { run_limit /= 2 }
-  cells = @group.cells(job, run_limit, variation: 0, edit budget)
-  banks.one_byte_each(inner, outer, cells, edit budget)
-}
+// Takes a patch that was found some other way, in place of any that the rounds have found.
+pub fn Rounds.adopt(edit self, take changes: List<Change>) { @finding = :solved(changes) }
 
 // This is about what it takes to eliminate a cell and pass through it once.
 fn Rounds.steps_per_cell(self) -> Int { 4000 + 100 * @group.goals.size }
