@@ -7,36 +7,14 @@ import system
 import ./balance { Outcome }
 import ./board { Board, Socket }
 import ./description { ChipLine, Description, Mistake }
+import ./exits { Exit, Failure, bad_input }
 import ./job { Job }
+import ./options { Options }
 import ./report
 import ./rounds
 
 // `save` is the only way to write a file, and its callers have to prove that the ROM was accepted.
 claim never uses files except [files.read, save]
-
-// Adjusts spare bytes in a patched ROM until all of its checksums pass.
-data Options {
-  rom: cli.File,              // the patched ROM, or the folder that has a set's chips
-  checks: cli.File,           // the description of its checks and spare bytes
-  out: cli.File?,             // write the balanced ROM here, or a set to this new folder
-  replace: Bool,              // let a set replace the --out folder, and all that's in it
-  original: cli.File?,        // the unpatched ROM or set: every byte that differs from it is kept
-  time_limit: Duration = 5s,  // give up the search after this long
-} where not replace or out is not none, "--replace needs --out"
-
-Options is cli.Cli { rom as "ROM", checks as "CHECKS", out as "-o --out" }
-
-table Exit     | code: u8 {
-  passes       | 0
-  impossible   | 1
-  bad_input    | 2
-  timed_out    | 3
-  write_failed | 4
-}
-
-type Failure { exit: Exit, message: Text } where exit is :bad_input | :write_failed
-
-fn bad_input(message: Str) -> Failure { Failure { exit: :bad_input, message } }
 
 fn main() -> u8 {
   claim if result == 1 { is_shown_impossible() }
@@ -232,8 +210,6 @@ fn refuse_if_input(out: Path, options: Options) {
   }
 }
 
-fn Options.inputs(self) -> [cli.File; 3] { [@rom, @checks, @original else @rom] }
-
 // A save of one file removes the draft that a killed one left, whose name begins with as much of
 // the file's as fits. If `out` is a link, that file may have any name.
 fn refuse_if_draft(out: Path, options: Options) {
@@ -427,8 +403,6 @@ fn check_replaceable(out: Path, options: Options, lines: [ChipLine]) {
     fail bad_input("--out holds a link that one of the inputs may lead through")
   }
 }
-
-fn Options.folders(self) -> [cli.File; 2] { [@rom, @original else @rom] }
 
 // A save clears what an earlier one left beside `out`, so no input may be there either.
 fn check_leftover(out: cli.File, options: Options, lines: [ChipLine]) {
