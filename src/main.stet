@@ -7,6 +7,7 @@ import system
 import ./balance { Outcome }
 import ./board { Board, Socket }
 import ./description { ChipLine, Description, Mistake }
+import ./disk/saving { save, was_saved }
 import ./exits { Exit, Failure, bad_input }
 import ./job { Job }
 import ./options { Options }
@@ -62,7 +63,7 @@ fn run(options: Options) -> Exit fails Failure {
 
   // The ROM goes to `--out` and nowhere else, and a run can't pass without having saved it there.
   claim before io.save(path, _) { options.out is some(out) and identical(path, out.path()) }
-  claim before save_chips(board, _, path, may_replace) {
+  claim before saving.save_chips(board, _, path, may_replace) {
     options.out is some(out)
       and identical(path, folder_path(out))
       and may_replace == options.replace
@@ -115,8 +116,6 @@ fn unreadable(e: io.Error, options: Options) -> Failure {
 }
 
 fn would_remove_input() -> Failure { bad_input("saving to --out would remove one of the inputs") }
-
-spec fn was_saved() -> Bool { io.save returned _ or save_chips returned _ }
 
 fn exit_for(outcome: Outcome) -> Exit {
   claim (result == :passes) == (outcome is not :unsolved(_))
@@ -593,7 +592,7 @@ fn deliver(job: Job, outcome: Outcome, out: Path?, may_replace: Bool) {
 
   // The ROM that's saved is the one that's reported, and it's saved whenever that was asked for.
   claim before io.save(_, saved) { is_reported(saved, job, outcome) }
-  claim before save_chips(board, saved, _, _) {
+  claim before saving.save_chips(board, saved, _, _) {
     board == job.board and is_reported(saved, job, outcome)
   }
 
@@ -616,61 +615,4 @@ spec fn is_reported(saved: [u8], job: Job, outcome: Outcome) -> Bool {
   } else {
     outcome is :already_passes and saved == job.rom
   }
-}
-
-fn save(job: Job, rom: [u8], path: Path, may_replace: Bool) {
-  proved require job.accepts(rom)
-
-  if job.board.is_set() {
-    save_chips(job.board, rom, path, may_replace)
-  } else {
-    io.save(path, rom)
-  }
-}
-
-// The folder is filled under another name, and then renamed, so it appears whole or not at all.
-// An old folder is swapped with it, and only then removed.
-fn save_chips(board: Board, rom: [u8], folder: Path, may_replace: Bool) {
-  claim before file_trees.save_tree_with(path, _, _) { identical(path, folder) }
-  claim before file_trees.save_tree_with(_, given, _) { given.replace_target == may_replace }
-  claim before add_chips(_, added, source) { added == board and source == rom }
-  claim if succeeds { file_trees.save_tree_with returned _ }
-
-  options = system.TreeOptions {
-    max_total_bytes: rom.size,
-    max_entries: board.chips.size,
-    mode: 0o666,
-    replace_target: may_replace,
-  }
-
-  file_trees.save_tree_with(
-    folder,
-    options,
-    (edit tree) => add_chips(edit tree, board, rom),
-  ) catch e {
-    shown = folder.display()
-    name = shown[..(shown.bytes.find_last_where(byte => byte != '/') else 0) + 1]
-    fail Failure { exit: :write_failed, message: "\"{name}\": {e}" }
-  }
-}
-
-fn add_chips(edit tree: file_trees.TreeWriter, board: Board, rom: [u8]) {
-  require rom.size == board.rom_size()
-  claim before add_file(_, name, bytes) {
-    any chip in board.chips { name == chip.socket.name and bytes == chip.bytes(rom) }
-  }
-
-  claim if succeeds {
-    every chip in board.chips {
-      any add_file(_, name, bytes) returned _ {
-        name == chip.socket.name and bytes == rom[chip.span.start..chip.span.end]
-      }
-    }
-  }
-
-  for chip in board.chips { add_file(edit tree, chip.socket.name, chip.bytes(rom)) }
-}
-
-fn add_file(edit tree: file_trees.TreeWriter, name: Str, bytes: [u8]) {
-  tree.add_file(name, add => add(bytes))
 }
