@@ -1,12 +1,15 @@
 // The command: reads the files, balances the ROM, and prints or saves the result.
 import cli
-import file_details
 import file_trees
 import io
 import system
 import ./balance { Outcome }
 import ./board { Board, Socket }
 import ./description { ChipLine, Description, Mistake }
+import ./disk/inputs {
+  chip_path, holds_input, is_chip_outside, is_input, is_no_input, may_lead_through,
+}
+import ./disk/places { holds_link, is_link, is_outside, links_out, real_names }
 import ./disk/saving { save, was_saved }
 import ./exits { Exit, Failure, bad_input }
 import ./job { Job }
@@ -185,7 +188,7 @@ fn load_rom(options: Options) -> Job {
 
   if options.out is some(out) {
     if is_standard_output(out.path()) { fail bad_input("--out is standard output") }
-    refuse_if_input(out.path(), options)
+    if is_input(out.path(), options) { fail bad_input("--out is one of the inputs") }
     refuse_if_draft(out.path(), options)
   }
 
@@ -203,12 +206,6 @@ fn load_rom(options: Options) -> Job {
   Job.new(rom, original, described)
 }
 
-fn refuse_if_input(out: Path, options: Options) {
-  for input in options.inputs() {
-    if io.is_same_file(out, input.path()) { fail bad_input("--out is one of the inputs") }
-  }
-}
-
 // A save of one file removes the draft that a killed one left, whose name begins with as much of
 // the file's as fits. If `out` is a link, that file may have any name.
 fn refuse_if_draft(out: Path, options: Options) {
@@ -221,16 +218,6 @@ fn refuse_if_draft(out: Path, options: Options) {
       fail would_remove_input()
     }
   }
-}
-
-// Returns the names on the way from the root, with links resolved. A pipe has none.
-fn real_names(input: Path) -> List<Text> {
-  if is_nameless(input) { return [] }
-  names_in(io.real_path(input))
-}
-
-fn names_in(path: Str) -> List<Text> {
-  path.split('/').filter(name => name is not "" | ".").map(name => copy name)
 }
 
 spec fn is_loaded_from(job: Job, described: Description, original_file: cli.File?) -> Bool {
@@ -300,42 +287,6 @@ fn refuse_links_out(folder: cli.File, lines: [ChipLine]) {
   }
 }
 
-const most_links_followed = 40  // Linux takes any more for a loop.
-
-// Follows the chip's name as the system would, and stops at the first step out of the folder.
-fn links_out(folder: cli.File, chip: Str) -> Bool {
-  var reached = List<Text>(), ahead: List<Text> = [chip], link_count = 0
-  while link_count <= most_links_followed and ahead.pop() is some(name) {
-    if name == ".." {
-      if reached.pop() is none { return true }
-      continue
-    }
-
-    reached.push(name)
-    path = folder.path().inside(reached.join("/")) else panic("each name is a plain one")
-    if not is_link(path) { continue }
-
-    _ = reached.pop()
-    target = system.decode_file_name(file_details.link_target(path))
-    var names = names_in(target)
-    if target.starts_with("/") {
-      var top = real_names(folder.path())
-      if folder.text().starts_with("/") and not names.starts_with(top) {
-        top = names_in(folder.text())
-      }
-
-      if not names.starts_with(top) { return true }
-      names.remove_range(0, top.size)
-      reached.clear()
-    }
-
-    ahead.append(names.reversed())
-    link_count += 1
-  }
-
-  false
-}
-
 fn check_destination(out: cli.File, options: Options, lines: [ChipLine]) {
   claim if succeeds { may_take_set(out, options, lines.map(line => line.socket)) }
 
@@ -376,15 +327,6 @@ spec fn is_replaceable(out: Path, options: Options) -> Bool {
     }
 }
 
-spec fn is_chip_outside(name: Str, options: Options, out: Path) -> Bool {
-  is_outside(chip_path(options.rom, name), out)
-    and if options.original is some(folder) { is_outside(chip_path(folder, name), out) }
-}
-
-spec fn is_outside(input: Path, out: Path) -> Bool {
-  io.is_within(input, out) returned false or is_nameless(input) returned true
-}
-
 // All that's in `out` will be removed, so no input may be there.
 fn check_replaceable(out: Path, options: Options, lines: [ChipLine]) {
   claim if succeeds { is_replaceable(out, options) }
@@ -393,7 +335,7 @@ fn check_replaceable(out: Path, options: Options, lines: [ChipLine]) {
   }
 
   if io.stat_no_follow(out)?.kind != :folder { fail bad_input("--out isn't a folder") }
-  refuse_if_input(out, options)
+  if is_input(out, options) { fail bad_input("--out is one of the inputs") }
   if holds_input(out, options, lines) { fail bad_input("--out holds one of the inputs") }
 
   // The runtime only lets a link lead out of `out` if both of its ends are in an input's folder.
@@ -463,73 +405,6 @@ fn is_unfinished(input: Path) -> Bool {
   real_names(input).any(name => file_trees.is_unfinished(name))
 }
 
-// Each chip is asked about, since it may be a link into `place` from a folder that's outside it.
-fn holds_input(place: Path, options: Options, lines: [ChipLine]) -> Bool {
-  claim if succeeds and not result { is_outside(options.checks.path(), place) }
-  claim if succeeds and not result {
-    every line in lines { is_chip_outside(line.socket.name, options, place) }
-  }
-
-  lies_in(options.checks.path(), place)
-    or holds_chip(place, options.rom, lines)
-    or (options.original is some(folder) and holds_chip(place, folder, lines))
-}
-
-fn holds_chip(place: Path, folder: cli.File, lines: [ChipLine]) -> Bool {
-  claim if succeeds and not result {
-    every line in lines { is_outside(chip_path(folder, line.socket.name), place) }
-  }
-
-  for line in lines {
-    if lies_in(chip_path(folder, line.socket.name), place) { return true }
-  }
-
-  false
-}
-
-fn lies_in(input: Path, place: Path) -> Bool {
-  io.is_within(input, place) catch e {
-    if not is_nameless(input) { fail e }
-    false
-  }
-}
-
-// An input may also be reached by way of a link in `place`, though it lies elsewhere. The program
-// may not read the folders on that way, so it can't tell which links are on it.
-fn may_lead_through(place: Path, options: Options, lines: [ChipLine]) -> Bool {
-  has_linked_chip = options.folders().any(folder => {
-    not is_link(place)
-      and io.is_within(place, folder.path())
-      and lines.any(line => is_link(chip_path(folder, line.socket.name)))
-  })
-
-  (has_linked_chip or options.inputs().any(is_given_by_link)) and holds_link(place)
-}
-
-// Without a link, the names that were given are the last of the real ones.
-fn is_given_by_link(input: cli.File) -> Bool {
-  real = real_names(input.path())
-  given = names_in(input.text())
-  below = given[given.find_where(name => name != "..") else given.size..]
-  not real.is_empty() and (is_link(input.path()) or not real.ends_with(below))
-}
-
-fn holds_link(place: Path) -> Bool {
-  match io.stat_no_follow(place)?.kind {
-    some(:folder) => io.walk(place, _ => true).any(entry => entry.stat.kind == :link)
-    some(:link) => true
-    else => false
-  }
-}
-
-fn is_link(path: Path) -> Bool { io.stat_no_follow(path)?.kind == :link }
-
-// /dev/fd/N may be a shell's pipe, or a file that's been removed. Neither has a path to compare.
-fn is_nameless(input: Path) -> Bool {
-  file_details.metadata(input, follow: true) is some(file)
-    and (file.kind == :pipe or file.links == 0)
-}
-
 spec fn is_joined_from(folder: cli.File, board: Board, rom: [u8]) -> Bool {
   rom.size == board.rom_size() and every chip in board.chips {
     any read_chip(source, name) returned bytes {
@@ -558,18 +433,6 @@ fn read_originals(folder: cli.File, board: Board) -> List<u8> {
 }
 
 fn read_chip(folder: cli.File, name: Str) -> List<u8> { io.read(chip_path(folder, name)) }
-
-fn chip_path(folder: cli.File, name: Str) -> Path { "{folder.path()}/{name}" }
-
-spec fn is_no_input(path: Path, options: Options) -> Bool {
-  is_apart(path, options.rom)
-    and is_apart(path, options.checks)
-    and if options.original is some(original) { is_apart(path, original) }
-}
-
-spec fn is_apart(path: Path, input: cli.File) -> Bool {
-  io.is_same_file(path, input.path()) returned false
-}
 
 spec fn is_apart_from_report(path: Path) -> Bool {
   io.is_same_file(path, standard_output()) returned false
