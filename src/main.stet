@@ -1,15 +1,13 @@
 // The command: reads the files, balances the ROM, and prints or saves the result.
 import cli
-import file_trees
 import io
 import system
 import ./balance { Outcome }
 import ./board { Board, Socket }
 import ./description { ChipLine, Description, Mistake }
-import ./disk/inputs {
-  chip_path, holds_input, is_chip_outside, is_input, is_no_input, may_lead_through,
-}
-import ./disk/places { holds_link, is_link, is_outside, links_out, real_names }
+import ./disk/destination { is_apart_from_report, may_take_set }
+import ./disk/inputs { chip_path, is_no_input }
+import ./disk/places { folder_path, links_out }
 import ./disk/saving { save, was_saved }
 import ./exits { Exit, Failure, bad_input }
 import ./job { Job }
@@ -82,7 +80,7 @@ fn run(options: Options) -> Exit fails Failure {
   job = load(options) catch e {
     fail match e {
       Failure(failure) => failure
-      io.Error(reason) => unreadable(reason, options)
+      io.Error(reason) => destination.refusal_behind(reason, options) else bad_input("{reason}")
       Mistake(mistake) => {
         line = if mistake.line_number is some(number) { ":{number}" } else { "" }
         bad_input("{options.checks.text()}{line}: {mistake.message}")
@@ -91,8 +89,7 @@ fn run(options: Options) -> Exit fails Failure {
   }
 
   outcome = balance.balance(job, deadline)
-  destination = destination_of(options, job)
-  deliver(job, outcome, destination, options.replace) catch io.Error(e) {
+  deliver(job, outcome, destination_of(options, job), options.replace) catch io.Error(e) {
     fail Failure { exit: :write_failed, message: "{e}" }
   }
 
@@ -103,22 +100,6 @@ fn destination_of(options: Options, job: Job) -> Path? {
   out = try options.out
   if job.board.is_set() { folder_path(out) } else { out.path() }
 }
-
-// The runtime denies an input that's given by a link in the leftover, if that leads elsewhere.
-fn unreadable(e: io.Error, options: Options) -> Failure {
-  is_behind_leftover = {
-    e.reason is :denied
-      and options.out is some(out)
-      and leftover_of(out) is some(leftover)
-      and holds_link(leftover)
-  } catch _ {
-    false
-  }
-
-  if is_behind_leftover { would_remove_input() } else { bad_input("{e}") }
-}
-
-fn would_remove_input() -> Failure { bad_input("saving to --out would remove one of the inputs") }
 
 fn exit_for(outcome: Outcome) -> Exit {
   claim (result == :passes) == (outcome is not :unsolved(_))
@@ -186,11 +167,7 @@ fn load_rom(options: Options) -> Job {
     }
   }
 
-  if options.out is some(out) {
-    if is_standard_output(out.path()) { fail bad_input("--out is standard output") }
-    if is_input(out.path(), options) { fail bad_input("--out is one of the inputs") }
-    refuse_if_draft(out.path(), options)
-  }
+  if options.out is some(out) { destination.refuse_for_rom(out.path(), options) }
 
   rom = io.read(options.rom.path())
   text = io.read_text(options.checks.path())
@@ -204,20 +181,6 @@ fn load_rom(options: Options) -> Job {
   }
 
   Job.new(rom, original, described)
-}
-
-// A save of one file removes the draft that a killed one left, whose name begins with as much of
-// the file's as fits. If `out` is a link, that file may have any name.
-fn refuse_if_draft(out: Path, options: Options) {
-  name = out.name() else return
-  start =
-    concat([".", if name.bytes.size < 200 { concat([name.bytes, "."]) } else { name.bytes[..200] }])
-  for input in options.inputs() {
-    own = real_names(input.path()).last() else continue
-    if file_trees.is_unfinished(own) and (own.bytes.starts_with(start) or is_link(out)) {
-      fail would_remove_input()
-    }
-  }
 }
 
 spec fn is_loaded_from(job: Job, described: Description, original_file: cli.File?) -> Bool {
@@ -255,7 +218,7 @@ fn load_set(options: Options, text: Str, lines: [ChipLine]) -> Job {
 
   if options.original is some(folder) and not is_folder(folder) { fail not_a_folder(folder) }
   for folder in options.folders() { refuse_links_out(folder, lines) }
-  if options.out is some(out) { check_destination(out, options, lines) }
+  if options.out is some(out) { destination.refuse_for_set(out, options, lines) }
 
   var rom = List<u8>(), board = Board.new()
   for line in lines {
@@ -287,123 +250,7 @@ fn refuse_links_out(folder: cli.File, lines: [ChipLine]) {
   }
 }
 
-fn check_destination(out: cli.File, options: Options, lines: [ChipLine]) {
-  claim if succeeds { may_take_set(out, options, lines.map(line => line.socket)) }
-
-  check_leftover(out, options, lines)
-  if not io.exists(folder_path(out)) { return }
-  if not options.replace { fail bad_input("--out already exists") }
-  check_replaceable(folder_path(out), options, lines)
-}
-
-spec fn may_take_set(out: cli.File, options: Options, sockets: [Socket]) -> Bool {
-  folder = folder_path(out)
-  may_clear_leftover(out, options, sockets)
-    and (io.exists(folder) returned false
-      or (options.replace
-        and is_replaceable(folder, options)
-        and every socket in sockets { is_chip_outside(socket.name, options, folder) }))
-}
-
-// A link that has the leftover's name isn't cleared: the save fails instead.
-spec fn may_clear_leftover(out: cli.File, options: Options, sockets: [Socket]) -> Bool {
-  any leftover_of(given) returned found {
-    identical(given, out)
-      and if found is some(leftover) {
-        is_link(leftover) returned true
-          or (is_outside(options.checks.path(), leftover)
-            and every socket in sockets { is_chip_outside(socket.name, options, leftover) })
-      }
-  }
-}
-
 spec fn sockets_of(board: Board) -> [Socket] { board.chips.map(chip => chip.socket) }
-
-spec fn is_replaceable(out: Path, options: Options) -> Bool {
-  is_no_input(out, options)
-    and is_outside(options.checks.path(), out)
-    and any io.stat_no_follow(path) returned some(stat) {
-      identical(path, out) and stat.kind == :folder
-    }
-}
-
-// All that's in `out` will be removed, so no input may be there.
-fn check_replaceable(out: Path, options: Options, lines: [ChipLine]) {
-  claim if succeeds { is_replaceable(out, options) }
-  claim if succeeds {
-    every line in lines { is_chip_outside(line.socket.name, options, out) }
-  }
-
-  if io.stat_no_follow(out)?.kind != :folder { fail bad_input("--out isn't a folder") }
-  if is_input(out, options) { fail bad_input("--out is one of the inputs") }
-  if holds_input(out, options, lines) { fail bad_input("--out holds one of the inputs") }
-
-  // The runtime only lets a link lead out of `out` if both of its ends are in an input's folder.
-  is_nested = options.folders().any(folder => io.is_within(out, folder.path()))
-  if is_nested and may_lead_through(out, options, lines) {
-    fail bad_input("--out holds a link that one of the inputs may lead through")
-  }
-}
-
-// A save clears what an earlier one left beside `out`, so no input may be there either.
-fn check_leftover(out: cli.File, options: Options, lines: [ChipLine]) {
-  claim if succeeds {
-    may_clear_leftover(out, options, lines.map(line => line.socket))
-  }
-
-  is_at_risk = if leftover_of(out) is some(leftover) {
-    (not is_link(leftover) and holds_input(leftover, options, lines))
-      or may_lead_through(leftover, options, lines)
-  } else {
-    name_of(out).size > longest_name_in_leftover and has_unfinished_input(options, lines)
-  }
-
-  if is_at_risk { fail would_remove_input() }
-}
-
-// The leftover of a longer name is called by a hash, which only the library knows.
-const longest_name_in_leftover = 238
-
-// Returns the .partial-tree-of-NAME beside a set's folder, if there is one.
-fn leftover_of(out: cli.File) -> Path? {
-  name = name_of(out)
-  if name is "" | "." | ".." or name.size > longest_name_in_leftover { return none }
-  leftover: Path = "{bare(out).parent_folder()}/.partial-tree-of-{name}"
-  if io.exists(leftover) { leftover } else { none }
-}
-
-// A Path drops a `.` that has a slash on both sides, so out/./ names out itself.
-fn folder_path(out: cli.File) -> Path {
-  if out.text().ends_with("/.") { "{out.setting()}/" } else { out.path() }
-}
-
-fn name_of(out: cli.File) -> system.Setting { bare(out).split_settings("/").last() else "" }
-
-// Returns the folder's path without any `/` or `/.` at its end.
-fn bare(folder: cli.File) -> system.Setting {
-  var path = folder.setting()
-  for _ in 0..folder.text().size {
-    if path == "/" or not (path.ends_with("/") or path.ends_with("/.")) { break }
-
-    // A Setting can't be cut, but this gives it a last name to drop.
-    longer: system.Setting = "{path}x"
-    path = longer.parent_folder()
-  }
-
-  path
-}
-
-fn has_unfinished_input(options: Options, lines: [ChipLine]) -> Bool {
-  options.inputs()
-      .any(input => input.text().contains(".partial-tree-") or is_unfinished(input.path()))
-    or options.folders().any(folder => {
-      lines.any(line => is_unfinished(chip_path(folder, line.socket.name)))
-    })
-}
-
-fn is_unfinished(input: Path) -> Bool {
-  real_names(input).any(name => file_trees.is_unfinished(name))
-}
 
 spec fn is_joined_from(folder: cli.File, board: Board, rom: [u8]) -> Bool {
   rom.size == board.rom_size() and every chip in board.chips {
@@ -433,18 +280,6 @@ fn read_originals(folder: cli.File, board: Board) -> List<u8> {
 }
 
 fn read_chip(folder: cli.File, name: Str) -> List<u8> { io.read(chip_path(folder, name)) }
-
-spec fn is_apart_from_report(path: Path) -> Bool {
-  io.is_same_file(path, standard_output()) returned false
-}
-
-fn standard_output() -> Path { "/dev/stdout" }
-
-// /dev/tty is another name for the user's terminal, though the system counts it as its own file.
-fn is_standard_output(path: Path) -> Bool {
-  io.is_same_file(path, standard_output())
-    or (Terminal.is_terminal(:output) and io.is_same_file(path, "/dev/tty"))
-}
 
 // The ROM is saved first, so that nothing is reported as balanced if it couldn't be written.
 fn deliver(job: Job, outcome: Outcome, out: Path?, may_replace: Bool) {
