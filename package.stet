@@ -5,5 +5,5 @@ limits src/main.stet
   may read args, /dev/stdout, /dev/tty
   // This covers the .partial-tree-of-NAME beside it, though check warns that it can't tell.
   may edit $--out
-  only src/main, src/disk/ may use files.read
+  only src/disk/ may use files.read
   only src/disk/saving may use files except files.read

@@ -1,7 +1,7 @@
 // Every reason to refuse --out, in the order that they're tried. All come before the search.
 import cli
 import io
-import /src/board { Socket }
+import /src/board { Board, Socket }
 import /src/description { ChipLine }
 import /src/exits { Failure, bad_input }
 import /src/options { Options }
@@ -76,6 +76,8 @@ pub spec fn may_take_set(out: cli.File, options: Options, sockets: [Socket]) -> 
         and is_replaceable(folder, options)
         and every socket in sockets { is_chip_outside(socket.name, options, folder) }))
 }
+
+pub spec fn sockets_of(board: Board) -> [Socket] { board.chips.map(chip => chip.socket) }
 
 spec fn is_replaceable(out: Path, options: Options) -> Bool {
   is_no_input(out, options)
