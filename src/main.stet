@@ -5,9 +5,9 @@ import system
 import ./balance { Outcome }
 import ./description { Mistake }
 import ./disk/destination { is_apart_from_report, may_take_set, sockets_of }
+import ./disk/endings { folder_path }
 import ./disk/inputs { is_no_input }
 import ./disk/loading { load }
-import ./disk/places { folder_path }
 import ./disk/saving { save, was_saved }
 import ./exits { Exit, Failure, bad_input }
 import ./job { Job }

@@ -5,9 +5,10 @@ import /src/board { Board, Socket }
 import /src/description { ChipLine }
 import /src/exits { Failure, bad_input }
 import /src/options { Options }
+import ./endings { folder_path }
 import ./inputs { holds_input, is_chip_outside, is_input, is_no_input, may_lead_through }
 import ./leftovers { may_clear_leftover }
-import ./places { folder_path, is_outside }
+import ./places { is_outside }
 
 pub fn refuse_for_rom(out: Path, options: Options) {
   claim if succeeds { is_no_input(out, options) and is_apart_from_report(out) }

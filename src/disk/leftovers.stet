@@ -7,8 +7,9 @@ import io
 import /src/board { Socket }
 import /src/description { ChipLine }
 import /src/options { Options }
+import ./endings { folder_above, folder_name }
 import ./inputs { chip_path, holds_input, is_chip_outside, may_lead_through }
-import ./places { bare, holds_link, is_link, is_outside, name_of, real_names }
+import ./places { holds_link, is_link, is_outside, real_names }
 
 // The library keeps this many bytes of NAME in the name of a ROM's leftover.
 const longest_name_in_rom_leftover = 200
@@ -48,7 +49,8 @@ pub fn set_save_removes_input(out: cli.File, options: Options, lines: [ChipLine]
     (not is_link(leftover) and holds_input(leftover, options, lines))
       or may_lead_through(leftover, options, lines)
   } else {
-    name_of(out).size > longest_name_in_set_leftover and has_input_in_any_leftover(options, lines)
+    folder_name(out).size > longest_name_in_set_leftover
+      and has_input_in_any_leftover(options, lines)
   }
 }
 
@@ -58,9 +60,9 @@ pub fn set_leftover_holds_link(out: cli.File) -> Bool {
 
 // Returns the leftover beside a set's folder, if there is one and its name can be told.
 fn leftover_of(out: cli.File) -> Path? {
-  name = name_of(out)
+  name = folder_name(out)
   if name is "" | "." | ".." or name.size > longest_name_in_set_leftover { return none }
-  leftover: Path = "{bare(out).parent_folder()}/.partial-tree-of-{name}"
+  leftover: Path = "{folder_above(out)}/.partial-tree-of-{name}"
   if io.exists(leftover) { leftover } else { none }
 }
 

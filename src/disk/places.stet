@@ -84,24 +84,3 @@ pub fn links_out(folder: cli.File, chip: Str) -> Bool {
 
   false
 }
-
-// A Path drops a `.` that has a slash on both sides, so out/./ names out itself.
-pub fn folder_path(out: cli.File) -> Path {
-  if out.text().ends_with("/.") { "{out.setting()}/" } else { out.path() }
-}
-
-pub fn name_of(out: cli.File) -> system.Setting { bare(out).split_settings("/").last() else "" }
-
-// Returns the folder's path without any `/` or `/.` at its end.
-pub fn bare(folder: cli.File) -> system.Setting {
-  var path = folder.setting()
-  for _ in 0..folder.text().size {
-    if path == "/" or not (path.ends_with("/") or path.ends_with("/.")) { break }
-
-    // A Setting can't be cut, but this gives it a last name to drop.
-    longer: system.Setting = "{path}x"
-    path = longer.parent_folder()
-  }
-
-  path
-}

@@ -5,6 +5,7 @@ import system
 import /src/board { Board }
 import /src/exits { Failure }
 import /src/job { Job }
+import ./endings { folder_text }
 
 pub spec fn was_saved() -> Bool { io.save returned _ or save_chips returned _ }
 
@@ -38,9 +39,7 @@ fn save_chips(board: Board, rom: [u8], folder: Path, may_replace: Bool) {
     options,
     (edit tree) => add_chips(edit tree, board, rom),
   ) catch e {
-    shown = folder.display()
-    name = shown[..(shown.bytes.find_last_where(byte => byte != '/') else 0) + 1]
-    fail Failure { exit: :write_failed, message: "\"{name}\": {e}" }
+    fail Failure { exit: :write_failed, message: "\"{folder_text(folder)}\": {e}" }
   }
 }
 
