@@ -9,23 +9,28 @@ import ./board { Chip }
 import ./checks { Check }
 import ./model
 
-// The bytes of "ABCD0000" add up to 0x1ca.
-fn with_checks(checks: Str, scene: fn()) {
+// Plays the scene on a new machine. Each pair is the path of a file there, and its bytes.
+pub fn with_files(files: [(Str, [u8])], scene: fn()) {
   scenarios.run(main, autostart: false, () => {
-    write_file("rom", "ABCD0000")
-    write_file("checks", checks)
+    for (path, bytes) in files { write_file(path, bytes) }
     scene()
   })
 }
 
-const needs_one_more = "check boot sum8 over 0-7 equals 0xcb\nspare 6-7"
+// These bytes add up to 0x1ca.
+pub const small_rom = "ABCD0000"
+pub const needs_one_more = "check boot sum8 over 0-7 equals 0xcb\nspare 6-7"
+
+pub fn with_small_rom(scene: fn()) {
+  with_files([("rom", small_rom), ("checks", needs_one_more)], scene)
+}
 
 fn refusal(message: Str) -> CommandResult {
   CommandResult { exit_code: 2, stderr: "rombalance: {message}\n" }
 }
 
 test "prints the patch, and writes the ROM only if it's asked to" with scenarios {
-  with_checks(needs_one_more, () => {
+  with_small_rom(() => {
     patch = "0x0007: 30 -> 31\nbalanced: every check passes with 1 byte changed\n"
     expect run_command("rom checks") == CommandResult { stdout: patch }
     expect read_file("out") is none
@@ -62,23 +67,24 @@ test "the examples in README.md" with scenarios {
 
     """
 
-  with_checks(checks, () => {
-    write_file("rom", "COMET ALLEY: 5 BALLS PER GAME".pad_end(64))
+  with_files([("rom", "COMET ALLEY: 5 BALLS PER GAME".pad_end(64)), ("checks", checks)], () => {
     expect run_command("rom checks -o out") == CommandResult { stdout }
     expect run_command("out checks").stdout == "unchanged: every check already passes\n"
 
     balanced = read_file_bytes("out") else panic("the ROM wasn't saved")
-    second = balanced.replace("5 BALLS", "7 BALLS")
-    keeping = checks + "\nkeep 0x3e-0x3f"
-    expect run_with_original(second, balanced, keeping) == CommandResult { stdout: second_patch }
+    write_file("second", balanced.replace("5 BALLS", "7 BALLS"))
+    write_file("checks", checks + "\nkeep 0x3e-0x3f")
+    expect run_command("second checks --original out") == CommandResult { stdout: second_patch }
 
-    refused = run_with_original(second, "COMET ALLEY: 3 BALLS PER GAME".pad_end(64), keeping)
+    write_file("factory", "COMET ALLEY: 3 BALLS PER GAME".pad_end(64))
+    refused = run_command("second checks --original factory")
     expect refused.exit_code == 1 and refused.stdout.ends_with("{kept} 0x0030-0x0031\n")
   })
 }
 
 test "a ROM that already passes is left alone" with scenarios {
-  with_checks("check boot sum8 over 0-7 equals 0xca\nspare 0-7", () => {
+  checks = "check boot sum8 over 0-7 equals 0xca\nspare 0-7"
+  with_files([("rom", small_rom), ("checks", checks)], () => {
     expect run_command("rom checks -o out")
       == CommandResult { stdout: "unchanged: every check already passes\n" }
     expect read_file("out") == "ABCD0000"
@@ -86,7 +92,7 @@ test "a ROM that already passes is left alone" with scenarios {
 }
 
 test "a patch in spare space is kept" with scenarios {
-  with_checks(needs_one_more, () => {
+  with_small_rom(() => {
     write_file("unpatched", "ABCD000?")
     write_file("keeping", needs_one_more + "\nkeep 7")
     arguments = each("rom checks --original unpatched", "rom keeping")
@@ -96,7 +102,8 @@ test "a patch in spare space is kept" with scenarios {
 }
 
 test "a keep line and the original both count, when they're given together" with scenarios {
-  with_checks(needs_one_more + "\nspare 5\nkeep 7", () => {
+  checks = needs_one_more + "\nspare 5\nkeep 7"
+  with_files([("rom", small_rom), ("checks", checks)], () => {
     write_file("unpatched", "ABCD00?0")
     expect run_command("rom checks --original unpatched -o out").exit_code == 0
     expect read_file("out") == "ABCD0100"
@@ -104,7 +111,8 @@ test "a keep line and the original both count, when they're given together" with
 }
 
 test "a comment ends with its line, even if that's at a bare carriage return" with scenarios {
-  with_checks(needs_one_more + " # padding\rkeep 7", () => {
+  checks = needs_one_more + " # padding\rkeep 7"
+  with_files([("rom", small_rom), ("checks", checks)], () => {
     expect run_command("rom checks -o out").exit_code == 0
     expect read_file("out") == "ABCD0010"
 
@@ -114,7 +122,8 @@ test "a comment ends with its line, even if that's at a bare carriage return" wi
 }
 
 test "an impossible job names its checks, and leaves the output as it was" with scenarios {
-  with_checks(needs_one_more + "\ncheck wide sum16 over 0-7 equals 0x1ca", () => {
+  checks = needs_one_more + "\ncheck wide sum16 over 0-7 equals 0x1ca"
+  with_files([("rom", small_rom), ("checks", checks)], () => {
     write_file("out", "old")
     stdout = """
       unsatisfied: boot computes 0xca but expects 0xcb
@@ -128,7 +137,7 @@ test "an impossible job names its checks, and leaves the output as it was" with 
 }
 
 test "a timeout has its own words and exit code, and writes nothing" with scenarios {
-  with_checks(needs_one_more, () => {
+  with_small_rom(() => {
     stdout = """
       unsatisfied: boot computes 0xca but expects 0xcb
       timed out: a patch may still exist for boot, so try more spare bytes or a longer --time-limit
@@ -141,18 +150,11 @@ test "a timeout has its own words and exit code, and writes nothing" with scenar
   })
 }
 
-fn run_with_original(rom: [u8], original: [u8], checks: Str, options: Str = "") -> CommandResult {
-  write_file("rom", rom)
-  write_file("unpatched", original)
-  write_file("checks", checks)
-  run_command("rom checks --original unpatched {options}")
-}
-
 const kept = "kept: these spare bytes differ from --original:"
 
 test "a stored sum that differs from the original is kept, and the report says so" with scenarios {
-  scenarios.run(main, autostart: false, () => {
-    checks = "check program sum8 over 0-1 at 2\nspare 2"
+  checks = "check program sum8 over 0-1 at 2\nspare 2"
+  with_files([("rom", "12b."), ("unpatched", "01a."), ("checks", checks)], () => {
     stdout = """
       unsatisfied: program computes 0x63 but expects 0x62
       impossible: no setting of the spare bits passes program
@@ -160,10 +162,11 @@ test "a stored sum that differs from the original is kept, and the report says s
 
       """
 
-    expect run_with_original("12b.", "01a.", checks) == CommandResult { exit_code: 1, stdout }
+    expect run_command("rom checks --original unpatched") == CommandResult { exit_code: 1, stdout }
 
     patch = "0x0002: 62 -> 63\nbalanced: every check passes with 1 byte changed\n"
-    expect run_with_original("12b.", "02b.", checks) == CommandResult { stdout: patch }
+    write_file("unpatched", "02b.")
+    expect run_command("rom checks --original unpatched") == CommandResult { stdout: patch }
   })
 }
 
@@ -183,14 +186,13 @@ test "the kept line joins neighbors, and has only bytes that could have helped" 
 
     """
 
-  scenarios.run(main, autostart: false, () => {
-    expect run_with_original("b".repeat(12), "a".repeat(12), checks)
-      == CommandResult { exit_code: 1, stdout }
+  with_files([("rom", "b".repeat(12)), ("unpatched", "a".repeat(12)), ("checks", checks)], () => {
+    expect run_command("rom checks --original unpatched") == CommandResult { exit_code: 1, stdout }
   })
 }
 
 test "one kept line serves all the checks that are named, and no other" with scenarios {
-  scenarios.run(main, autostart: false, () => {
+  with_files([("rom", "ABBA"), ("unpatched", "AAAA")], () => {
     checks = "check low sum8 over 0-1 equals 0x82\ncheck high xor8 over 2-3 equals 0\n"
     both = """
       unsatisfied: low computes 0x83 but expects 0x82
@@ -208,12 +210,16 @@ test "one kept line serves all the checks that are named, and no other" with sce
       """
 
     patch = "0x0003: 41 -> 42\nbalanced: every check passes with 1 byte changed\n"
-    expect run_with_original("ABBA", "AAAA", checks + "spare 1-2")
+    write_file("checks", checks + "spare 1-2")
+    expect run_command("rom checks --original unpatched")
       == CommandResult { exit_code: 1, stdout: both }
-    expect run_with_original("ABBA", "AAAA", checks + "spare 2-3")
+
+    write_file("checks", checks + "spare 2-3")
+    expect run_command("rom checks --original unpatched")
       == CommandResult { exit_code: 1, stdout: low }
-    expect run_with_original("AABA", "AAAA", checks + "spare 2-3")
-      == CommandResult { stdout: patch }
+
+    write_file("rom", "AABA")
+    expect run_command("rom checks --original unpatched") == CommandResult { stdout: patch }
   })
 }
 
@@ -227,8 +233,8 @@ test "the kept line follows the impossible and timed out lines" with scenarios {
     """
 
   (limit, addresses) = each(("5s", "0x0000 0x0002"), ("0s", "0x0000 0x0004"))
-  scenarios.run(main, autostart: false, () => {
-    result = run_with_original("ABCD0000", "??????00", checks, "--time-limit {limit}")
+  with_files([("rom", "ABCD0000"), ("unpatched", "??????00"), ("checks", checks)], () => {
+    result = run_command("rom checks --original unpatched --time-limit {limit}")
     expect result.stdout.contains("unsatisfied: other")
     expect result.stdout.ends_with("\n{kept} {addresses}\n")
   })
@@ -244,8 +250,9 @@ test "a timeout has a kept line too, with addresses as wide as a patch's" with s
 
     """
 
-  scenarios.run(main, autostart: false, () => {
-    expect run_with_original("ABCD".pad_end(size), "AB".pad_end(size), checks, "--time-limit 0s")
+  (rom, original) = ("ABCD".pad_end(size), "AB".pad_end(size))
+  with_files([("rom", rom), ("unpatched", original), ("checks", checks)], () => {
+    expect run_command("rom checks --original unpatched --time-limit 0s")
       == CommandResult { exit_code: 3, stdout }
   })
 }
@@ -279,8 +286,9 @@ test "the kept line is the one that asking about each byte gives" (seed: u32, ha
 
   keep = draw_range(edit rng, rom.size, 3)
   checks.add("keep {keep.text}")
-  scenarios.run(main, autostart: false, () => {
-    result = run_with_original(rom, original, checks, if has_time { "" } else { "--time-limit 0s" })
+  with_files([("rom", rom), ("unpatched", original), ("checks", checks)], () => {
+    limit = if has_time { "" } else { "--time-limit 0s" }
+    result = run_command("rom checks --original unpatched {limit}")
     expect result.stderr == ""
     verdicts = result.stdout.lines()
       .filter(line => line.starts_with("impossible:") or line.starts_with("timed out:"))
@@ -308,7 +316,7 @@ test "the kept line is the one that asking about each byte gives" (seed: u32, ha
 }
 
 test "the output can't be an input" with scenarios {
-  with_checks(needs_one_more, () => {
+  with_small_rom(() => {
     write_file("unpatched", "ABCD000?")
     expect run_command("rom checks --original unpatched -o {each("./rom", "checks", "unpatched")}")
       == refusal("--out is one of the inputs")
@@ -316,7 +324,7 @@ test "the output can't be an input" with scenarios {
 }
 
 test "bad input is refused" with scenarios {
-  with_checks(needs_one_more, () => {
+  with_small_rom(() => {
     write_file("short", "ABC")
     write_file("empty", "")
     expect run_command("none checks") == refusal(`"none": no such file or folder`)
@@ -330,21 +338,21 @@ test "bad input is refused" with scenarios {
 }
 
 test "a ROM that can't be saved isn't reported as balanced" with scenarios {
-  with_checks(needs_one_more, () => {
+  with_small_rom(() => {
     result = run_command("rom checks -o nowhere/out")
     expect result.exit_code == 4 and result.stdout == ""
   })
 }
 
 test "whatever fails, the output is the old file or the whole new one" with scenarios {
-  with_checks(needs_one_more, () => {
+  with_small_rom(() => {
     write_file("out", "old")
     check_all_or_nothing("rom checks -o out")
   })
 }
 
 test "two runs with the same output act as if one ran after the other" with scenarios {
-  with_checks(needs_one_more, () => {
+  with_small_rom(() => {
     write_file("keeping", needs_one_more + "\nkeep 7")
     check_concurrent("rom checks -o out", "rom keeping -o out")
   })
@@ -355,13 +363,8 @@ fn write_set(folder: Str, files: [(Str, Str)]) {
   for (name, bytes) in files { write_file("{folder}/{name}", bytes) }
 }
 
-fn with_set(checks: Str, files: [(Str, Str)], scene: fn()) {
-  scenarios.run(main, autostart: false, () => {
-    write_file("checks", checks)
-    write_set("patched", files)
-    scene()
-  })
-}
+const one_chip =
+  "chip u6.bin at 0x8000\ncheck program sum8 over 0x8000-0x8001 at 0x8002\nspare 0x8002"
 
 fn with_two_chips(scene: fn()) {
   checks = """
@@ -371,7 +374,10 @@ fn with_two_chips(scene: fn()) {
     chip u7.bin at 0x8004
     """
 
-  with_set(checks, [("u6.bin", "5 BA"), ("u7.bin", "LLS.."), ("notes.txt", "not a chip\n")], scene)
+  with_files([("checks", checks)], () => {
+    write_set("patched", [("u6.bin", "5 BA"), ("u7.bin", "LLS.."), ("notes.txt", "not a chip\n")])
+    scene()
+  })
 }
 
 test "a check may cross chips, and --out gets every chip and nothing else" with scenarios {
@@ -408,7 +414,8 @@ test "words and a stored value may be split between even and odd chips" with sce
 
     """
 
-  with_set(checks, [("odd.bin", "bdf."), ("even.bin", "ACE.")], () => {
+  with_files([("checks", checks)], () => {
+    write_set("patched", [("odd.bin", "bdf."), ("even.bin", "ACE.")])
     expect run_command("patched checks") == CommandResult { stdout }
   })
 }
@@ -431,7 +438,8 @@ test "a byte is the same by its address and by its chip's name" with scenarios {
 
     """
 
-  with_set(checks, [("720-30.lo", "ABCD.."), ("720-31.hi", "wxyz..")], () => {
+  with_files([("checks", checks)], () => {
+    write_set("patched", [("720-30.lo", "ABCD.."), ("720-31.hi", "wxyz..")])
     expect run_command("patched checks") == CommandResult { stdout }
   })
 }
@@ -451,7 +459,8 @@ test "a set with no patch gets a kept line, and no folder" with scenarios {
 
     """
 
-  with_set(checks, [("odd.bin", "abbb"), ("even.bin", "bbab")], () => {
+  with_files([("checks", checks)], () => {
+    write_set("patched", [("odd.bin", "abbb"), ("even.bin", "bbab")])
     write_set("factory", [("odd.bin", "aaaa"), ("even.bin", "aaaa")])
 
     // The second run would be refused if the first had made the folder.
@@ -470,15 +479,16 @@ test "an address on no chip is refused, with its line" with scenarios {
     spare 0x8000
     """
 
-  with_set(checks, [("u6.bin", "ABCD"), ("u7.bin", "EFGH")], () => {
+  with_files([("checks", checks)], () => {
+    write_set("patched", [("u6.bin", "ABCD"), ("u7.bin", "EFGH")])
     expect run_command("patched checks")
       == refusal("checks:3: 0x8000-0x800a has 0x8005, which lies on no chip")
   })
 }
 
 test "a set's --out can't exist already" with scenarios {
-  checks = "chip u6.bin at 0x8000\ncheck program sum8 over 0x8000-0x8001 at 0x8002\nspare 0x8002"
-  with_set(checks, [("u6.bin", "02a.")], () => {
+  with_files([("checks", one_chip)], () => {
+    write_set("patched", [("u6.bin", "02a.")])
     write_file("balanced/u6.bin", "01a.")
     out = each("balanced", "patched", "patched/u6.bin", "checks")
     expect run_command("patched checks -o {out}") == refusal("--out already exists")
@@ -545,7 +555,8 @@ test "burn names the chips that the patch or the balancing changed, and no other
 
     """
 
-  with_set(checks, [("boot.bin", "go!c"), ("sound.bin", "00"), ("game.bin", "15")], () => {
+  with_files([("checks", checks)], () => {
+    write_set("patched", [("boot.bin", "go!c"), ("sound.bin", "00"), ("game.bin", "15")])
     write_set("factory", [("boot.bin", "go!c"), ("sound.bin", "00"), ("game.bin", "12")])
     expect run_command("patched checks --original factory -o balanced") == CommandResult { stdout }
   })
@@ -560,7 +571,8 @@ test "a set that already passes has a burn line too, unless it's the original" w
     """
 
   unchanged = "unchanged: every check already passes\n"
-  with_set(checks, [("u6.bin", "AB"), ("u7.bin", "DC")], () => {
+  with_files([("checks", checks)], () => {
+    write_set("patched", [("u6.bin", "AB"), ("u7.bin", "DC")])
     write_set("factory", [("u6.bin", "AB"), ("u7.bin", "CD")])
     expect run_command("patched checks --original factory")
       == CommandResult { stdout: "{unchanged}burn: u7.bin\n" }
@@ -621,7 +633,7 @@ test "burning the named chips gives a set that passes, and keeps the patch" (see
     memory[at] ^= flips
   }
 
-  scenarios.run(main, autostart: false, () => {
+  with_files([], () => {
     for chip in set.board.chips {
       lines.push("chip {chip.socket.name} at {chip.socket.cpu_address} step {chip.socket.step}")
       write_file("patched/{chip.socket.name}", file_of(chip, patched))
@@ -665,7 +677,7 @@ test "the set in README.md" with scenarios {
 
     """
 
-  with_checks(checks, () => {
+  with_files([("checks", checks)], () => {
     for (folder, balls) in [("factory", 3), ("patched", 5)] {
       write_file("{folder}/even.bin", "CMTALY  AL".pad_end(32))
       write_file("{folder}/odd.bin", "OE LE:{balls}BLS".pad_end(32))
@@ -748,7 +760,8 @@ test "a run that finds no patch leaves the old set as it was" with scenarios {
 
     """
 
-  with_set(checks, [("u6.bin", "12.")], () => {
+  with_files([("checks", checks)], () => {
+    write_set("patched", [("u6.bin", "12.")])
     write_set("balanced", [("u6.bin", "01a"), ("logs/first.txt", "ok")])
     write_file("slow", "chip u6.bin at 0\ncheck program sum8 over 0-2 equals 0\nspare 1-2")
     expect run_command("patched checks --replace -o balanced")
@@ -772,10 +785,9 @@ test "--replace needs --out, and for a set that can't be a file" with scenarios 
 }
 
 test "--replace changes nothing for one ROM" with scenarios {
-  with_checks("check program sum8 over 0x0-0x1 at 0x2\nspare 0x2\n", () => {
+  checks = "check program sum8 over 0x0-0x1 at 0x2\nspare 0x2\n"
+  with_files([("rom", "12."), ("checks", checks), ("out", "01a")], () => {
     stdout = "0x0002: 2e -> 63\nbalanced: every check passes with 1 byte changed\n"
-    write_file("rom", "12.")
-    write_file("out", "01a")
     expect run_command("rom checks -o out --replace") == CommandResult { stdout }
     expect read_file("out") == "12c"
 
@@ -858,15 +870,13 @@ test "two runs that replace the same folder act as if one ran after the other" w
   })
 }
 
-const one_chip =
-  "chip u6.bin at 0x8000\ncheck program sum8 over 0x8000-0x8001 at 0x8002\nspare 0x8002"
-
 const one_chip_patch = "u6.bin:0x0002: 2e -> 63\nbalanced: every check passes with 1 byte changed\n"
 const removal = "saving to --out would remove one of the inputs"
 
 test "an input that's left from an earlier save of --out is refused" with scenarios {
   left = ".partial-tree-of-out/.partial-tree-1"
-  with_set(one_chip, [("u6.bin", "12.")], () => {
+  with_files([("checks", one_chip)], () => {
+    write_set("patched", [("u6.bin", "12.")])
     write_file("{left}/u6.bin", "11.")
     expect run_command("{left} checks -o out") == refusal(removal)
     expect read_file("out/u6.bin") is none
@@ -890,11 +900,8 @@ test "an option with a value can't be given twice" with scenarios {
     ("--time-limit 1s -o out --time-limit 2s", "--time-limit"),
   )
 
-  with_checks("check a sum8 over 0-3 equals 0\nspare 2-3", () => {
-    for (file, bytes) in [("rom", "12.X"), ("first", "11.."), ("second", "11.X")] {
-      write_file(file, bytes)
-    }
-
+  checks = "check a sum8 over 0-3 equals 0\nspare 2-3"
+  with_files([("rom", "12.X"), ("checks", checks), ("first", "11.."), ("second", "11.X")], () => {
     expect run_command("rom checks {options}") == refusal("{name} was given twice (see --help)")
     expect read_file("out") is none and read_file("other") is none
     expect run_command("rom checks -o out --replace --replace").exit_code == 0
@@ -902,7 +909,8 @@ test "an option with a value can't be given twice" with scenarios {
 }
 
 test "a set's --out may end in a dot" with scenarios {
-  with_set(one_chip, [("u6.bin", "12.")], () => {
+  with_files([("checks", one_chip)], () => {
+    write_set("patched", [("u6.bin", "12.")])
     write_file("out/u6.bin", "01.")
     expect run_command("patched checks -o out/. --replace")
       == CommandResult { stdout: one_chip_patch }
@@ -920,7 +928,14 @@ test "two banks under a sum of words are mended by a byte each" with scenarios {
     spare 0x1ff0-0x1fff 0x3ff0-0x3fff
     """
 
-  small = """
+  stdout = "0x1ff0: ff -> fd\n0x3ff0: ff -> fd\nbalanced: every check passes with 2 bytes changed\n"
+  with_files([("rom", bank + bank), ("checks", checks)], () => {
+    expect run_command("rom checks") == CommandResult { stdout }
+  })
+}
+
+test "two banks with masks are mended by a byte each" with scenarios {
+  checks = """
     check lo sum8 over 0x0-0x9 equals 0xdd
     check hi sum8 over 0xa-0x13 equals 0xdd
     check all sum16 over 0x0-0x13 equals 0x2696 words
@@ -928,36 +943,39 @@ test "two banks under a sum of words are mended by a byte each" with scenarios {
     spare 18-18 mask 0xf
     """
 
-  verdict = "balanced: every check passes with 2 bytes changed\n"
-  with_checks(checks, () => {
-    write_file("rom", bank + bank)
-    expect run_command("rom checks")
-      == CommandResult { stdout: "0x1ff0: ff -> fd\n0x3ff0: ff -> fd\n{verdict}" }
-
-    write_file("rom", "5 BALLS ~~5 BALLS ~~")
-    write_file("checks", small)
-    expect run_command("rom checks")
-      == CommandResult { stdout: "0x0008: 7e -> 7c\n0x0012: 7e -> 7c\n{verdict}" }
+  stdout = "0x0008: 7e -> 7c\n0x0012: 7e -> 7c\nbalanced: every check passes with 2 bytes changed\n"
+  with_files([("rom", "5 BALLS ~~5 BALLS ~~"), ("checks", checks)], () => {
+    expect run_command("rom checks") == CommandResult { stdout }
   })
 }
 
 test "one sum that's stored in its own range takes a few bytes" with scenarios {
+  rom = concat(["8 BALLS ".repeat(7680), List.filled(4096, u8(0xff))])
   checks = "check a sum32 over 0-0xffff at 0xfffc little\nspare 0xfffc-0xffff 0xf000-0xf0ff"
-  masked = """
+  with_files([("rom", rom), ("checks", checks)], () => {
+    expect run_command("rom checks").stdout.lines().last()
+      == "balanced: every check passes with 4 bytes changed"
+  })
+}
+
+test "a sum that's stored in its own range keeps to its masks" with scenarios {
+  checks = """
     check a sum32 over 0x0-0x14 at 0x11 little
     spare 16-16
     spare 18-18 mask 0x2f
     spare 19-20 mask 0x2e
     """
 
-  verdict = "balanced: every check passes with 4 bytes changed\n"
-  patch = "0x0010: 7e -> 30\n0x0012: 2e -> 04\n0x0013: 2e -> 00\n0x0014: 2e -> 00\n"
-  with_checks(checks, () => {
-    write_file("rom", concat(["8 BALLS ".repeat(7680), List.filled(4096, u8(0xff))]))
-    expect run_command("rom checks").stdout.lines().last() == verdict.trim()
+  stdout = """
+    0x0010: 7e -> 30
+    0x0012: 2e -> 04
+    0x0013: 2e -> 00
+    0x0014: 2e -> 00
+    balanced: every check passes with 4 bytes changed
 
-    write_file("rom", "8 BALLS 8 BALLS ~....")
-    write_file("checks", masked)
-    expect run_command("rom checks") == CommandResult { stdout: patch + verdict }
+    """
+
+  with_files([("rom", "8 BALLS 8 BALLS ~...."), ("checks", checks)], () => {
+    expect run_command("rom checks") == CommandResult { stdout }
   })
 }
