@@ -35,6 +35,16 @@ test "an option with a value can't be given twice" with scenarios {
   })
 }
 
+test "a mistake's line number counts blank lines" with scenarios {
+  with_files(
+    [("rom", "12."), ("checks", "check program sum8 over 0-1 at 2\n\nspare 2-3\n")],
+    () => {
+      expect run_command("rom checks")
+        == refusal("checks:3: 2-3 goes past the end of the ROM, which has 3 bytes")
+    },
+  )
+}
+
 test "an address on no chip is refused, with its line" with scenarios {
   checks = """
     chip u6.bin at 0x8000
@@ -75,6 +85,13 @@ test "the output can't be an input" with scenarios {
     write_file("unpatched", "ABCD000?")
     expect run_command("rom checks --original unpatched -o {each("./rom", "checks", "unpatched")}")
       == refusal("--out is one of the inputs")
+  })
+}
+
+test "the ROM can't be balanced in place" with scenarios {
+  with_files([("rom", "12."), ("checks", "check program sum8 over 0-1 at 2\nspare 2\n")], () => {
+    expect run_command("rom checks -o ./rom") == refusal("--out is one of the inputs")
+    expect read_file("rom") == "12."
   })
 }
 

@@ -42,6 +42,33 @@ test "words and a stored value may be split between even and odd chips" with sce
   })
 }
 
+test "a stored value may be split between four chips, which keep their lines' order"
+    with scenarios {
+  checks = """
+    chip u2.bin at 0x402 step 4
+    chip u0.bin at 0x400 step 4
+    chip u3.bin at 0x403 step 4
+    chip u1.bin at 0x401 step 4
+    check all xor32 over 0x400-0x407 at 0x408 little
+    spare 0x408-0x40b
+    """
+
+  stdout = """
+    u2.bin:0x0002: 2e -> 18
+    u0.bin:0x0002: 2e -> 07
+    u3.bin:0x0002: 2e -> 1e
+    u1.bin:0x0002: 2e -> 19
+    balanced: every check passes with 4 bytes changed
+
+    """
+
+  with_files([("checks", checks)], () => {
+    write_set("patched", [("u0.bin", "EB."), ("u1.bin", "XA.")])
+    write_set("patched", [("u2.bin", "TL."), ("u3.bin", "RL.")])
+    expect run_command("patched checks") == CommandResult { stdout }
+  })
+}
+
 test "a byte is the same by its address and by its chip's name" with scenarios {
   checks = """
     chip 720-30.lo at 0x4000 step 2
