@@ -1,20 +1,21 @@
 import clock { FakeClock }
 import random
-import ./description
+import ./helpers { job_for }
 import ./model { Puzzle, job_of }
 
-// The ROM has 256 bytes of noise, and then 256 of blank padding.
-fn job_for(text: Str) -> Job {
+// This has 256 bytes of noise, and then 256 of blank padding.
+fn padded_rom() -> List<u8> {
   var rng = random.new(7)
-  rom = rng.bytes(256) + List.filled(256, u8(0xff))
-  Job.new(rom, rom, description.parse(text, rom.size))
+  rng.bytes(256) + List.filled(256, u8(0xff))
 }
 
-fn outcome_of(text: Str) -> Outcome { balance(job_for(text), MonotonicTime.distant_future()) }
+fn outcome_of(text: Str) -> Outcome {
+  balance(job_for(padded_rom(), text), MonotonicTime.distant_future())
+}
 
 // Returns how many bytes it took to make the plain version of every check pass.
 fn patch_size(text: Str) -> Int {
-  job = job_for(text)
+  job = job_for(padded_rom(), text)
   :balanced(rom) = outcome_of(text) else panic("no patch was found")
   expect job.checks.all(check => model.passes(check, rom))
   var count = 0
@@ -83,7 +84,7 @@ test "a few cells that can't do it don't make it impossible" {
 }
 
 test "a timeout isn't called impossible, whenever it comes" with Clock = FakeClock { step: 1 } {
-  job = job_for("spare 256-511\ncheck a sum16 over 256-511 equals 40000")
+  job = job_for(padded_rom(), "spare 256-511\ncheck a sum16 over 256-511 equals 40000")
   var limit = 0ms
   while balance(job, Clock.monotonic() + limit) is :unsolved(unsolved) {
     expect unsolved.conflicts.is_empty() and unsolved.unsatisfied.size == 1

@@ -1,5 +1,6 @@
 import random
 import ./checks { Check }
+import ./helpers { ample_budget }
 import ./model { Puzzle, cells_of }
 import ./ranges { Range }
 
@@ -19,7 +20,7 @@ fn bank_check(edit rng: random.Rng, rom: [u8], start: Int) -> Check {
 }
 
 test "finds one byte for each bank that fails, whatever the checks and the masks" (seed: u32) {
-  var rng = random.new(seed), budget = Budget.new(1 << 40, MonotonicTime.distant_future())
+  var rng = random.new(seed), budget = ample_budget()
   count = 2 + rng.below(3)
   passing = rng.bytes(count * bank_size)
   inner = List.filled_by(count, at => bank_check(edit rng, passing, at * bank_size))

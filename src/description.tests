@@ -1,4 +1,5 @@
 import random
+import ./helpers { board_for }
 import ./model { straight }
 
 const sample = """
@@ -183,8 +184,7 @@ test "damaged text is refused, or names only bytes that the ROM has" (position: 
 
 // Every chip has four bytes.
 fn parse_set(text: Str) -> Description {
-  var board = Board.new()
-  for line in chip_lines(text) { line.place(4, edit board) }
+  board = board_for(text, _ => 4)
   parse(text, board.rom_size(), board)
 }
 

@@ -1,8 +1,9 @@
 import random
+import ./helpers { ample_budget }
 import ./model
 
 fn system_for(check: Check, rom: [u8], cells: [Cell]) -> System {
-  var budget = Budget.new(1 << 40, MonotonicTime.distant_future())
+  var budget = ample_budget()
   System.new([Goal.new(check, rom)], cells, edit budget)
 }
 

@@ -1,25 +1,21 @@
-import ./description
+import ./helpers { ample_budget, board_for, job_for }
 import ./model
 
 const blank_rom = [u8(0); 32]
-
-fn job_for(text: Str) -> Job {
-  Job.new(blank_rom, blank_rom, description.parse(text, blank_rom.size))
-}
 
 fn groups_of(job: Job) -> List<Group> {
   split(job.checks.map(check => Goal.new(check, job.rom)), Spares.new(job.permitted))
 }
 
 fn cells_of(group: Group, job: Job, run_limit: Int, variation: Int) -> List<Cell> {
-  var budget = Budget.new(1 << 40, MonotonicTime.distant_future())
+  var budget = ample_budget()
   cells = group.cells(job, run_limit, variation, edit budget)
   expect cells.size == group.cell_count(run_limit)
   cells
 }
 
 test "checks are grouped by the spare bytes that they share, and not by their ranges" {
-  job = job_for("""
+  job = job_for(blank_rom, """
     check a sum8 over 0-9   equals 1
     check b sum8 over 5-15  equals 1
     check c xor8 over 20-23 at 2
@@ -34,7 +30,7 @@ test "checks are grouped by the spare bytes that they share, and not by their ra
 }
 
 test "an inner check's cells come before those that can mend the outer one" {
-  job = job_for("""
+  job = job_for(blank_rom, """
     check outer xor8 over 0-31  equals 1
     check inner sum8 over 16-23 equals 1
     spare 0-19
@@ -52,9 +48,8 @@ test "spare bytes in a row are searched in the CPU's order, whichever chips they
     spare 3-7 20-22
     """
 
-  var board = Board.new()
-  for line in description.chip_lines(text) { line.place(16, edit board) }
-  job = Job.new(blank_rom, none, description.parse(text, blank_rom.size, board))
+  board = board_for(text, _ => 16)
+  job = job_for(blank_rom, text, board: board)
   [group] = groups_of(job) else panic("there's one check")
   expect cells_of(group, job, 4, 0).map(cell => board.cpu_address_of(cell.address))
     == [20, 21, 22, 3, 4, 5, 6, 7]

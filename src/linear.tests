@@ -1,5 +1,6 @@
 import random
 import ./equations { Toggle }
+import ./helpers { ample_budget }
 
 fn satisfies(equation: XorEquation, flips: [u8]) -> Bool {
   var toggled = u32(0)
@@ -49,7 +50,7 @@ fn random_equation(edit rng: random.Rng, cell_count: Int, used_bits: u32) -> Xor
 }
 
 fn solutions_for(masks: [u8], equations: [XorEquation]) -> Solutions? {
-  var budget = Budget.new(1 << 40, MonotonicTime.distant_future())
+  var budget = ample_budget()
   solve(masks.map(mask => Cell { address: 0, value: 0, mask }), equations, edit budget)
 }
 

@@ -1,20 +1,16 @@
 import random
-import ./description
-import ./job { Job }
+import ./helpers { job_for }
 import ./model
 
-fn job_for(text: Str) -> Job {
-  rom = List.filled_by(16, i => u8(i * 13))
-  Job.new(rom, rom, description.parse(text, rom.size))
-}
+const sample_rom = List.filled_by(16, i => u8(i * 13))
 
 fn plan_for(text: Str) -> Plan {
-  job = job_for(text)
+  job = job_for(sample_rom, text)
   plan(job.checks, job.permitted)
 }
 
 test "a check is stored after the ones that it covers" {
-  job = job_for("""
+  job = job_for(sample_rom, """
     check outer  crc16 over 0-13 at 14 poly 0x1021
     check inner  sum16 over 0-7  at 8  little
     check middle xor8  over 4-9  at 10

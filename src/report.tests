@@ -1,17 +1,13 @@
 import ./balance as balancing
-import ./description
+import ./helpers { board_for, job_for }
 
 // Both chips are blank. `big` has 0x10001 bytes, and `small` has 2.
 fn report_for(lines: Str, original_byte: u8) -> List<Text> {
   described = "chip big at 0x100\nchip small at 0xfe\n{lines}"
-  var board = Board.new()
-  for index, line in description.chip_lines(described) {
-    line.place([0x10001, 2][index], edit board)
-  }
-
+  board = board_for(described, index => Size([0x10001, 2][index]))
   rom = List.filled(board.rom_size(), u8(0))
   original = List.filled(rom.size, original_byte)
-  job = Job.new(rom, original, description.parse(described, rom.size, board))
+  job = job_for(rom, described, original, board)
   text(job, balancing.balance(job, MonotonicTime.distant_future())).lines().map(line => copy line)
 }
 

@@ -1,6 +1,7 @@
 import random
 import ./checks { Check, Expected, Formula, Sum }
 import ./equations { Goal }
+import ./helpers { ample_budget }
 import ./ranges { Range }
 import ./model { Planted, Puzzle, Shape, cells_of }
 
@@ -47,7 +48,7 @@ fn Search.exhaust(edit self, depth: Size, edit budget: Budget) {
 
 // This leads the search by the hand, so it tries the pruning on jobs that it could never finish.
 test "the search never rules out a step toward a known solution" (seed: u32) {
-  var rng = random.new(seed), budget = Budget.new(1 << 40, MonotonicTime.distant_future())
+  var rng = random.new(seed), budget = ample_budget()
   for max_spares in [2, 4, 4, 8, 8, 16, 96] {
     Planted { puzzle, solution } = model.planted_puzzle(edit rng, 4 + max_spares, max_spares)
     var cells = cells_of(puzzle)

@@ -1,8 +1,7 @@
 import random
 import ./description
+import ./helpers { ample_budget }
 import ./model { Planted, Puzzle, Shape, cells_of }
-
-fn ample_budget() -> Budget { Budget.new(1 << 40, MonotonicTime.distant_future()) }
 
 fn system_of(puzzle: Puzzle, cells: [Cell]) -> System {
   var budget = ample_budget()

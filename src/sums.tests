@@ -1,4 +1,5 @@
 import random
+import ./helpers { ample_budget }
 
 const max_cells = 6
 
@@ -8,7 +9,7 @@ fn sum_of(weights: [u32], target: u32) -> SumEquation {
 }
 
 fn implied_by(equations: [SumEquation]) -> List<SumEquation> {
-  var budget = Budget.new(1 << 40, MonotonicTime.distant_future())
+  var budget = ample_budget()
   with_implied(equations, max_cells, edit budget)[equations.size..].map(it => it)
 }
 
