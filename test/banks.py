@@ -6,7 +6,7 @@ import random
 import subprocess
 from pathlib import Path
 
-from planting import CRC16, FORMULAS
+from jobs import CRC16, FORMULAS
 
 BANK = 0x600  # This holds whole words of every size.
 PADDINGS = [

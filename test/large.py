@@ -1,6 +1,6 @@
 #!/usr/bin/env python3
 """Tries ROMs, spare areas and lists of checks that are far larger than a pinball machine's."""
-from planting import CRC16, CRC32, run
+from jobs import CRC16, CRC32, run
 
 MIB = 1 << 20
 

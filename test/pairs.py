@@ -1,6 +1,6 @@
 #!/usr/bin/env python3
 """Tries a sum of words with one more check on the same bytes, which a few bytes can always mend."""
-from planting import CRC16, CRC32, run
+from jobs import CRC16, CRC32, run
 
 SIZE = 0x1008  # This holds whole words of every size.
 SUMS = ["sum16 words", "sum24 words", "sum32 words", "sum32 words little negated"]

@@ -9,7 +9,7 @@ import time
 import zlib
 from pathlib import Path
 
-from planting import CRC32
+from jobs import CRC32
 
 SIZE = 8 << 20
 ROM = random.Random(1).randbytes(SIZE)

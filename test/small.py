@@ -1,6 +1,6 @@
 #!/usr/bin/env python3
 """Measures the patches of jobs that are often only solved by starting from random values."""
-from planting import run
+from jobs import run
 
 SIZE = 0x1008  # This holds whole words of every size.
 SPARE_COUNT = 100

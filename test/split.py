@@ -1,6 +1,6 @@
 #!/usr/bin/env python3
 """Sees that dealing a ROM's bytes to two or four chips doesn't make a sum of words hard to mend."""
-from planting import CRC32, run
+from jobs import CRC32, run
 
 SIZE = 0x1008  # This holds whole words of every size.
 MOST_BYTES = 16  # Four of the widest words, as for one file.

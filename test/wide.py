@@ -1,6 +1,6 @@
 #!/usr/bin/env python3
 """Tries sums of 24- and 32-bit words, where wrong pruning would show as a false "impossible"."""
-from planting import CRC16, CRC32, run
+from jobs import CRC16, CRC32, run
 
 SIZE = 0x1800  # This holds whole words of either size, and so does each bank.
 BANK = SIZE // 8

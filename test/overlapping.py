@@ -1,6 +1,6 @@
 #!/usr/bin/env python3
 """Tries small ROMs whose checks overlap in awkward ways."""
-from planting import CRC16, CRC32, run
+from jobs import CRC16, CRC32, run
 
 SIZE = 0x4000
 TANGLED_KINDS = ["sum8", "sum16", "sum16 words", "sum32", "xor8", CRC16, CRC32]
