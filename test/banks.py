@@ -1,12 +1,12 @@
 #!/usr/bin/env python3
-"""Tries banks under checks of the whole ROM, where one spare byte in each bank would do."""
-import itertools
-import os
-import random
-import subprocess
-from pathlib import Path
+"""Tries banks under checks of the whole ROM, where one spare byte in each bank would do.
 
-from jobs import CRC16, FORMULAS
+Each job has to get the smallest patch, within the default time limit.
+"""
+import itertools
+import random
+
+from jobs import CRC16, count_changes, match_checksums
 
 BANK = 0x600  # This holds whole words of every size.
 PADDINGS = [
@@ -32,19 +32,9 @@ def run(bank_kind, outer_kinds, count, seed):
     checks = [(bank_kind, end - BANK, end) for end in ends]
     checks += [(kind, 0, len(rom)) for kind in outer_kinds]
     rng.shuffle(checks)
-    values = [FORMULAS[kind](solution[start:end]) for kind, start, end in checks]
-    lines = [f"spare {end - spare_size}-{end - 1}" for end in ends]
-    for index, (kind, start, end) in enumerate(checks):
-        lines.append(f"check c{index} {kind} over {start}-{end - 1} equals {values[index]}")
-    Path("rom").write_bytes(rom)
-    Path("checks").write_text("\n".join(lines))
-
-    command = [os.environ["PROGRAM"], "rom", "checks", "-o", "out"]
-    result = subprocess.run(command, capture_output=True, text=True)
-    assert result.returncode == 0, (bank_kind, outer_kinds, count, seed, result)
-    out = Path("out").read_bytes()
-    assert [FORMULAS[kind](out[start:end]) for kind, start, end in checks] == values
-    return tuple(sum(a != b for a, b in zip(rom, other)) for other in (out, solution))
+    spares = [(end - spare_size, spare_size, 0xFF) for end in ends]
+    name = (bank_kind, outer_kinds, count, seed)
+    return match_checksums(name, rom, solution, checks, spares), count_changes(rom, solution)
 
 
 WORDS = ["sum16 words", "sum24 words", "sum32 words", "sum32 words little negated"]

@@ -1,7 +1,4 @@
-"""Gives the built program a job that's known to have a solution, and checks its answer here.
-
-A job is made by recording the checksums of a random ROM, and then blanking its spare bits.
-"""
+"""Gives the built program a job that's known to have a solution, and checks its answer here."""
 import binascii
 import functools
 import operator
@@ -50,52 +47,81 @@ FORMULAS = {
 }
 
 
-def run(name, layout, rom_size, seed, chip_count=1):
-    """`layout(rng)` returns the checks as (kind, start, end), and spares as (start, size, mask).
+def count_changes(rom, other):
+    return sum(map(operator.ne, rom, other))
 
-    With a `chip_count` of 2 or 4, the ROM's bytes are dealt to that many chips in turn.
-    Returns how many bytes were changed.
+
+def balance(name, rom, lines, spares, chips=(), options=()):
+    """Returns the balanced ROM, having checked the printed patch and that only spare bits changed.
+
+    `lines` describe the checks, and each spare is (start, size, mask). With `chips`, the ROM's
+    bytes are dealt to that many in turn, and it has their first addresses in their lines' order.
+    """
+    lines, permitted = list(lines), bytearray(len(rom))
+    for start, size, mask in spares:
+        lines.append(f"spare {start}-{start + size - 1} mask {mask}")
+        permitted[start : start + size] = bytes([mask]) * size
+
+    # Each file has its label in a patch, its first address, and its paths before and after.
+    if chips:
+        source, target = "chips", "balanced"
+        files = [(f"u{at}:", at, f"{source}/u{at}", f"{target}/u{at}") for at in chips]
+        lines += [f"chip u{at} at {at} step {len(chips)}" for at in chips]
+        os.makedirs(source, exist_ok=True)
+        shutil.rmtree(target, ignore_errors=True)
+    else:
+        source, target, files = "rom", "out", [("", 0, "rom", "out")]
+    step = len(files)
+    for _, first, path, _ in files:
+        Path(path).write_bytes(rom[first::step])
+    Path("checks").write_text("\n".join(lines))
+
+    command = [os.environ["PROGRAM"], source, "checks", "-o", target, *options]
+    result = subprocess.run(command, capture_output=True, text=True)
+    assert result.returncode == 0, (name, result)
+    out, patch = bytearray(len(rom)), []
+    for label, first, _, path in files:
+        before, after = rom[first::step], Path(path).read_bytes()
+        out[first::step] = after
+        digits = len(f"{len(before) - 1:04x}")
+        changes = [(at, a, b) for at, (a, b) in enumerate(zip(before, after)) if a != b]
+        assert not any((a ^ b) & ~permitted[first + at * step] for at, a, b in changes), name
+        patch += [f"{label}0x{at:0{digits}x}: {a:02x} -> {b:02x}" for at, a, b in changes]
+
+    assert len(out) == len(rom), name
+    assert result.stdout.splitlines()[:-1] == patch, name
+    return out
+
+
+def match_checksums(name, rom, solution, checks, spares, chips=(), options=()):
+    """Has the ROM balanced to the checksums of `solution`, and returns how many bytes that changed.
+
+    Each check is (kind, start, end). The rest is as for `balance`.
+    """
+    values = [FORMULAS[kind](solution[start:end]) for kind, start, end in checks]
+    lines = [
+        f"check c{index} {kind} over {start}-{end - 1} equals {values[index]}"
+        for index, (kind, start, end) in enumerate(checks)
+    ]
+    out = balance(name, rom, lines, spares, chips, options)
+    assert [FORMULAS[kind](out[start:end]) for kind, start, end in checks] == values, name
+    return count_changes(rom, out)
+
+
+def run(name, layout, rom_size, seed, chip_count=1):
+    """Blanks the spare bits of a random ROM, and has it balanced to its old checksums.
+
+    `layout(rng)` returns the checks and the spares. Returns how many bytes were changed.
     """
     rng = random.Random(seed)
     checks, spares = layout(rng)
-    rom, permitted = bytearray(rng.randbytes(rom_size)), bytearray(rom_size)
-    values = [FORMULAS[kind](rom[start:end]) for kind, start, end in checks]
-    with open("checks", "w") as file:
-        for index, (kind, start, end) in enumerate(checks):
-            print(f"check c{index} {kind} over {start}-{end - 1} equals {values[index]}", file=file)
-        for start, size, mask in spares:
-            print(f"spare {start}-{start + size - 1} mask {mask}", file=file)
-            for address in range(start, start + size):
-                blank = [0x00, 0xFF, rng.randrange(256)][seed % 3]
-                rom[address] = rom[address] & ~mask | blank & mask
-                permitted[address] = mask
+    solution = rng.randbytes(rom_size)
+    rom = bytearray(solution)
+    for start, size, mask in spares:
+        for address in range(start, start + size):
+            blank = [0x00, 0xFF, rng.randrange(256)][seed % 3]
+            rom[address] = rom[address] & ~mask | blank & mask
 
-        # Each file has its label in a patch, its first address, and its paths before and after.
-        if chip_count == 1:
-            source, target, files = "rom", "out", [("", 0, "rom", "out")]
-        else:
-            source, target, files = "chips", "balanced", []
-            os.makedirs(source, exist_ok=True)
-            shutil.rmtree(target, ignore_errors=True)
-            for first in rng.sample(range(chip_count), chip_count):
-                print(f"chip u{first} at {first} step {chip_count}", file=file)
-                files.append((f"u{first}:", first, f"{source}/u{first}", f"{target}/u{first}"))
-    for _, first, path, _ in files:
-        Path(path).write_bytes(rom[first::chip_count])
-
-    command = [os.environ["PROGRAM"], source, "checks", "-o", target, "--time-limit", "30s"]
-    result = subprocess.run(command, capture_output=True, text=True)
-    assert result.returncode == 0, (name, seed, result)
-    out, patch = bytearray(rom_size), []
-    for label, first, _, path in files:
-        before, after = rom[first::chip_count], Path(path).read_bytes()
-        out[first::chip_count] = after
-        digits = len(f"{len(before) - 1:04x}")
-        changes = [(at, a, b) for at, (a, b) in enumerate(zip(before, after)) if a != b]
-        patch += [f"{label}0x{at:0{digits}x}: {a:02x} -> {b:02x}" for at, a, b in changes]
-
-    assert [FORMULAS[kind](out[start:end]) for kind, start, end in checks] == values, (name, seed)
-    assert len(out) == rom_size, (name, seed)
-    assert not any((a ^ b) & ~mask for a, b, mask in zip(rom, out, permitted)), (name, seed)
-    assert result.stdout.splitlines()[:-1] == patch, (name, seed)
-    return len(patch)
+    chips = rng.sample(range(chip_count), chip_count) if chip_count > 1 else ()
+    options = ["--time-limit", "30s"]
+    return match_checksums((name, seed), rom, solution, checks, spares, chips, options)

@@ -1,10 +1,9 @@
 #!/usr/bin/env python3
 """Tries one sum of bytes that's stored in its own range, where a few bytes always do."""
 import itertools
-import os
 import random
-import subprocess
-from pathlib import Path
+
+from jobs import balance, count_changes
 
 SIZE, PADDING = 0x10000, 0xF000
 MOST_BYTES = 6
@@ -15,19 +14,12 @@ def run(total, width, order, finish, blank):
     full, rest = divmod(total, 255)
     rom = (b"\xff" * full + bytes([rest])).ljust(PADDING, b"\0")[:PADDING].ljust(SIZE, blank)
     stored = SIZE - width // 8
-    Path("rom").write_bytes(rom)
-    Path("checks").write_text(
-        f"check a sum{width} over 0-{SIZE - 1} at {stored} {order} {finish}\n"
-        f"spare {stored}-{SIZE - 1} {PADDING}-{PADDING + 255}\n"
-    )
-
-    command = [os.environ["PROGRAM"], "rom", "checks", "-o", "out"]
-    result = subprocess.run(command, capture_output=True, text=True)
-    assert result.returncode == 0, (total, width, order, finish, blank, result)
-    out = Path("out").read_bytes()
+    line = f"check a sum{width} over 0-{SIZE - 1} at {stored} {order} {finish}"
+    spares = [(stored, width // 8, 0xFF), (PADDING, 256, 0xFF)]
+    out = balance((total, width, order, finish, blank), rom, [line], spares)
     computed = {"": sum(out), "negated": -sum(out), "inverted": ~sum(out)}[finish]
     assert computed % 2**width == int.from_bytes(out[stored:], order)
-    return sum(a != b for a, b in zip(rom, out))
+    return count_changes(rom, out)
 
 
 rng = random.Random(1)
