@@ -7,6 +7,7 @@ import itertools
 import random
 
 from jobs import CRC16, count_changes, match_checksums
+from layouts import whole_rom
 
 BANK = 0x600  # This holds whole words of every size.
 PADDINGS = [
@@ -30,7 +31,7 @@ def run(bank_kind, outer_kinds, count, seed):
             solution[end - 1 - rng.randrange(spare_size)] ^= rng.randrange(1, 256)
 
     checks = [(bank_kind, end - BANK, end) for end in ends]
-    checks += [(kind, 0, len(rom)) for kind in outer_kinds]
+    checks += whole_rom(len(rom), *outer_kinds)
     rng.shuffle(checks)
     spares = [(end - spare_size, spare_size, 0xFF) for end in ends]
     name = (bank_kind, outer_kinds, count, seed)

@@ -1,28 +1,19 @@
 #!/usr/bin/env python3
 """Tries small ROMs whose checks overlap in awkward ways."""
 from jobs import CRC16, CRC32, run
+from layouts import banks, whole_rom
 
 SIZE = 0x4000
+OVER_BANKS = (CRC32, "sum16")
 TANGLED_KINDS = ["sum8", "sum16", "sum16 words", "sum32", "xor8", CRC16, CRC32]
 
 
-def whole_rom(*kinds):
-    return [(kind, 0, SIZE) for kind in kinds]
-
-
 def stacked(spare_size, mask):
-    return lambda rng: (whole_rom("sum16", "xor8", CRC32), [(100, spare_size, mask)])
+    return lambda rng: (whole_rom(SIZE, "sum16", "xor8", CRC32), [(100, spare_size, mask)])
 
 
 def bytes_and_words(rng):
-    return whole_rom("sum16", "sum16 words", "xor8", CRC16, CRC32), [(100, 40, 0xFF)]
-
-
-def banks(kind, count, spare_size):
-    starts = range(0, SIZE, SIZE // count)
-    checks = [(kind, start, start + SIZE // count) for start in starts]
-    spares = [(start + 4, spare_size, 0xFF) for start in starts]
-    return lambda rng: (checks + whole_rom(CRC32, "sum16"), spares)
+    return whole_rom(SIZE, "sum16", "sum16 words", "xor8", CRC16, CRC32), [(100, 40, 0xFF)]
 
 
 def tangled(check_count, spare_count, spare_size):
@@ -42,9 +33,9 @@ LAYOUTS = {
     "three checks on low nibbles": stacked(80, 0x0F),
     "three checks on the outer bits": stacked(80, 0x81),
     "sums of bytes and of words": bytes_and_words,
-    "16 tight banks": banks("sum16", 16, 2),
-    "128 banks": banks("sum16", 128, 8),
-    "narrow sums inside a wide one": banks("sum8", 8, 32),
+    "16 tight banks": banks(SIZE, 16, "sum16", OVER_BANKS, spare_size=2),
+    "128 banks": banks(SIZE, 128, "sum16", OVER_BANKS, spare_size=8),
+    "narrow sums inside a wide one": banks(SIZE, 8, "sum8", OVER_BANKS, spare_size=32),
     "4 tangled checks": tangled(4, 4, 8),
     "10 tangled checks": tangled(10, 12, 16),
 }

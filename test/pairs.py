@@ -1,6 +1,7 @@
 #!/usr/bin/env python3
 """Tries a sum of words with one more check on the same bytes, which a few bytes can always mend."""
 from jobs import CRC16, CRC32, run
+from layouts import whole_rom
 
 SIZE = 0x1008  # This holds whole words of every size.
 SUMS = ["sum16 words", "sum24 words", "sum32 words", "sum32 words little negated"]
@@ -9,7 +10,7 @@ MOST_BYTES = 16  # Four of the widest words, however many bytes are spare.
 
 
 def anywhere(kinds, spare_size):
-    checks = [(kind, 0, SIZE) for kind in kinds]
+    checks = whole_rom(SIZE, *kinds)
     return lambda rng: (checks, [(rng.randrange(SIZE - spare_size), spare_size, 0xFF)])
 
 
@@ -20,9 +21,9 @@ for index, kinds in enumerate(pairs):
         assert changed <= MOST_BYTES, (kinds, seed, changed)
 
 for seed in range(6):
-    checks = [("sum16 words", 0, SIZE), ("xor16", 0, SIZE)]
+    checks = whole_rom(SIZE, "sum16 words", "xor16")
     changed = run("16-bit words", lambda _rng: (checks, [(SIZE - 256, 256, 0xFF)]), SIZE, seed)
     assert changed <= 6, (seed, changed)
 
-widest = [("sum32 words", 0, 4096), (CRC32, 0, 4096)]
+widest = whole_rom(4096, "sum32 words", CRC32)
 assert run("32-bit words", lambda _rng: (widest, [(3840, 256, 0xFF)]), 4096, seed=1) <= 8

@@ -1,13 +1,14 @@
 #!/usr/bin/env python3
 """Measures the patches of jobs that are often only solved by starting from random values."""
 from jobs import run
+from layouts import whole_rom
 
 SIZE = 0x1008  # This holds whole words of every size.
 SPARE_COUNT = 100
 
 
 def scattered(kinds):
-    checks = [(kind, 0, SIZE) for kind in kinds]
+    checks = whole_rom(SIZE, *kinds)
     return lambda rng: (checks, [(at, 1, 0xFF) for at in rng.sample(range(SIZE), SPARE_COUNT)])
 
 

@@ -1,6 +1,7 @@
 #!/usr/bin/env python3
 """Sees that dealing a ROM's bytes to two or four chips doesn't make a sum of words hard to mend."""
 from jobs import CRC32, run
+from layouts import whole_rom
 
 SIZE = 0x1008  # This holds whole words of every size.
 MOST_BYTES = 16  # Four of the widest words, as for one file.
@@ -16,7 +17,7 @@ def in_six_places(rng):
 
 for one in ("sum16 words", "sum24 words", "sum32 words"):
     for other in ("xor8", "xor24", "xor32", CRC32):
-        checks = [(one, 0, SIZE), (other, 0, SIZE)]
+        checks = whole_rom(SIZE, one, other)
         for spares in (in_a_row, in_six_places):
             for chip_count in (2, 4):
                 for seed in range(4):

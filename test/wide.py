@@ -1,31 +1,21 @@
 #!/usr/bin/env python3
 """Tries sums of 24- and 32-bit words, where wrong pruning would show as a false "impossible"."""
 from jobs import CRC16, CRC32, run
+from layouts import banks, whole_rom
 
 SIZE = 0x1800  # This holds whole words of either size, and so does each bank.
-BANK = SIZE // 8
-
-
-def whole_rom(*kinds):
-    return [(kind, 0, SIZE) for kind in kinds]
 
 
 def in_a_row(kinds, spare_size, mask):
-    return lambda rng: (whole_rom(*kinds), [(rng.randrange(100), spare_size, mask)])
+    return lambda rng: (whole_rom(SIZE, *kinds), [(rng.randrange(100), spare_size, mask)])
 
 
 def scattered(kinds, count):
     def layout(rng):
         addresses = rng.sample(range(SIZE), count)
-        return whole_rom(*kinds), [(at, 1, rng.randrange(1, 256)) for at in addresses]
+        return whole_rom(SIZE, *kinds), [(at, 1, rng.randrange(1, 256)) for at in addresses]
 
     return layout
-
-
-def banks(kind):
-    starts = range(0, SIZE, BANK)
-    checks = [(kind, start, start + BANK) for start in starts]
-    return lambda rng: (checks + whole_rom(kind), [(start + 5, 6, 0xFF) for start in starts])
 
 
 def layouts(kind):
@@ -38,7 +28,7 @@ def layouts(kind):
         "with a sum of bytes": in_a_row([kind, "sum16"], 12, 0xFF),
         "with an XOR and a CRC": in_a_row([kind, "xor8", CRC16], 5, 0xFF),
         "with a wide CRC, on scattered bits": scattered([kind, CRC32], 10),
-        "in banks": banks(kind),
+        "in banks": banks(SIZE, 8, kind, [kind], spare_size=6, spare_offset=5),
     }
 
 
