@@ -8,17 +8,19 @@ import itertools
 import os
 import struct
 
-from folders import shell, start, tree
+from folders import THROUGH, check_refused, shell, start
 
 LIBC = ctypes.CDLL(None)
 IN_CREATE, IN_ISDIR = 0x100, 0x40000000
 REMOVAL = "saving to --out would remove one of the inputs"
-THROUGH = "--out holds a link that one of the inputs may lead through"
-LONG = "n" * 239  # This is the shortest name that doesn't fit in its leftover's.
+LONGEST_PLAIN = "n" * 238  # This is the longest name that fits in its leftover's.
+HASHED = LONGEST_PLAIN + "n"
 
-# Each has the input to move, and a command line for where it then is.
-SET_INPUTS = [("patched", "{} checks"), ("checks", "patched {}")]
-SET_INPUTS += [("patched", ". checks --original {}"), ("checks", ". {}")]
+# Each has the input to move, and a command line for where it then is. In the second list, ROM is
+# the working folder, so all that a save clears lies inside an input's folder.
+APART_INPUTS = [("patched", "{} checks"), ("checks", "patched {}")]
+NESTED_INPUTS = [("patched", ". checks --original {}"), ("checks", ". {}")]
+SET_INPUTS = APART_INPUTS + NESTED_INPUTS
 ROM_INPUTS = [("u6", "{} plain"), ("plain", "u6 {}"), ("u6", "patched/u6 plain --original {}")]
 
 # Each has a command that puts the input `$i` at the place `$p`, and the name to give it by.
@@ -29,11 +31,8 @@ MOVED = [
     ("mv $i $p; ln -s $p link", "link"),
     ("mv $i $p; ln -s . here", "here/$p"),
 ]
-LINKED = [
-    ("ln -s $PWD/$i $p", "$p"),
-    ("ln -s $PWD/$i $p; ln -s $p link", "link"),
-    ("ln -s $PWD $p", "$p/$i"),
-]
+LINKED_BY_NAME = [("ln -s $PWD/$i $p", "$p"), ("ln -s $PWD $p", "$p/$i")]
+LINKED = LINKED_BY_NAME + [("ln -s $PWD/$i $p; ln -s $p link", "link")]
 
 
 def left_by_save(inputs, out):
@@ -47,16 +46,6 @@ def left_by_save(inputs, out):
     if mask & IN_ISDIR:
         os.mkdir(left, 0o700)
     return left
-
-
-def check_refused(setup, arguments, message=REMOVAL):
-    made = shell(setup)
-    assert made.returncode == 0, made
-    before = tree()
-    result = shell(f'"$PROGRAM" {arguments}')
-    assert (result.returncode, result.stdout) == (2, ""), (setup, result)
-    assert result.stderr.endswith(f"rombalance: {message}\n"), (setup, result)
-    assert tree() == before, (setup, arguments)
 
 
 def check_routes(inputs, routes, place, options, message=REMOVAL):
@@ -77,11 +66,18 @@ def in_old_set():
 
 for options in ("-o out", "-o out/ --replace", "-o $PWD/old/../out/./"):
     check_routes(SET_INPUTS, MOVED + LINKED, in_leftover("out"), options)
-check_routes(SET_INPUTS, MOVED, in_leftover(LONG[1:]), f"-o {LONG[1:]}")
-check_routes(SET_INPUTS, MOVED, in_leftover(LONG), f"-o {LONG}")
-check_routes(SET_INPUTS[2:], LINKED[:1], in_leftover(LONG), f"-o {LONG}")
-check_routes(SET_INPUTS[2:], LINKED, in_old_set, "-o out --replace", THROUGH)
-for out in ("out", LONG):
+for out in (LONGEST_PLAIN, HASHED):
+    check_routes(SET_INPUTS, MOVED, in_leftover(out), f"-o {out}")
+
+# The runtime only follows a link out of these two places if they're inside an input's folder.
+# Otherwise it denies the input, in its own words, before the program's refusal is reached.
+check_routes(NESTED_INPUTS, LINKED, in_old_set, "-o out --replace", THROUGH)
+
+# The program can't look in a hashed leftover, so it only sees a link there if the input's path
+# names it. README.md lists the other route as a limit.
+check_routes(NESTED_INPUTS, LINKED_BY_NAME, in_leftover(HASHED), f"-o {HASHED}")
+
+for out in ("out", HASHED):
     check_routes(ROM_INPUTS, MOVED, lambda: left_by_save("u6 plain", out), f"-o {out}")
 
 # These routes are for one kind of input.
@@ -96,10 +92,10 @@ for setup, arguments in [
     ("rm -r $p; ln -s patched $p", "$p checks -o out"),
 ]:
     os.environ["p"] = left_by_save("patched checks", "out")
-    check_refused(setup, arguments)
+    check_refused(setup, arguments, REMOVAL)
 
 os.environ["p"] = left_by_save("u6 plain", "out")
-check_refused("mv u6 $p; ln -s out link", "$p plain -o link")
+check_refused("mv u6 $p; ln -s out link", "$p plain -o link", REMOVAL)
 
 # A leftover is no bar to a save that leaves the inputs alone.
 for setup, inputs, out in [

@@ -2,7 +2,7 @@
 """Tries --replace on a real disk, with links, pipes and devices."""
 import os
 
-from folders import shell, start, tree
+from folders import THROUGH, check_refused, shell, start, tree
 
 NO_FOLDER = "--out isn't a folder"
 HOLDS = "--out holds one of the inputs"
@@ -12,13 +12,9 @@ def run(out, inputs):
     return shell(f'"$PROGRAM" -o {out} --replace {inputs}')
 
 
-def check_refused(setup, message, out="out", inputs="patched checks"):
-    start(setup)
-    before = tree()
-    result = run(out, inputs)
-    assert (result.returncode, result.stdout) == (2, ""), (setup, result)
-    assert result.stderr.endswith(f"rombalance: {message}\n"), (setup, result)
-    assert tree() == before, setup
+def check_not_replaced(setup, message, out="out", inputs="patched checks"):
+    start("")
+    check_refused(setup, f"-o {out} --replace {inputs}", message)
 
 
 def check_replaced(setup, out="out", inputs="patched checks"):
@@ -31,7 +27,7 @@ def check_replaced(setup, out="out", inputs="patched checks"):
 
 # Only a folder is replaced.
 for name in ("link", "link/", "broken", "broken/", "fifo", "/dev/null", "/dev/stdout"):
-    check_refused("ln -s out link; ln -s nowhere broken; mkfifo fifo", NO_FOLDER, name)
+    check_not_replaced("ln -s out link; ln -s nowhere broken; mkfifo fifo", NO_FOLDER, name)
 
 # Whatever was in it goes, but not what its links lead to.
 check_replaced("rm out/u6")
@@ -41,20 +37,19 @@ check_replaced("chmod 700 out")
 assert os.stat("out").st_mode & 0o777 == 0o700
 
 # No input goes with it, by whatever name it's given.
-check_refused("ln -s out link", "--out is one of the inputs", inputs="link checks")
-check_refused("ln -s . here", "--out is one of the inputs", "here/patched")
-check_refused("mv checks out; ln -s out/checks checks", HOLDS)
-check_refused("mv checks out", HOLDS, inputs="patched /dev/stdin < out/checks")
-check_refused("", HOLDS, ".")
+check_not_replaced("ln -s out link", "--out is one of the inputs", inputs="link checks")
+check_not_replaced("ln -s . here", "--out is one of the inputs", "here/patched")
+check_not_replaced("mv checks out; ln -s out/checks checks", HOLDS)
+check_not_replaced("mv checks out", HOLDS, inputs="patched /dev/stdin < out/checks")
+check_not_replaced("", HOLDS, ".")
 
 # The folder may lie inside an input's folder, unless a chip is reached through it.
 NESTED = "mv out patched; cp -r patched other; mv patched/u6 patched/real"
-THROUGH = "--out holds a link that one of the inputs may lead through"
 check_replaced(f"{NESTED}; ln -s real patched/u6", "patched/out")
 for inputs in ("patched checks", "other checks --original patched"):
     linked = f"{NESTED}; ln -s out/u6 patched/u6"
-    check_refused(linked, HOLDS, "patched/out", inputs)
-    check_refused(f"{linked}; ln -sf ../real patched/out/u6", THROUGH, "patched/out", inputs)
+    check_not_replaced(linked, HOLDS, "patched/out", inputs)
+    check_not_replaced(f"{linked}; ln -sf ../real patched/out/u6", THROUGH, "patched/out", inputs)
 
 # A chip that links out of its folder is refused, as it is without the option.
 start("mv patched/u6 .; ln -s ../u6 patched/u6")
