@@ -1,7 +1,7 @@
 # Notes
 
 ## Open questions
-None.
+- Should a set's `--out` with a NAME of over 238 bytes refuse every input that's given by a link? Today, if such an input leads through a second link in the leftover, the save removes that second link, against rule 7. The data stays. README.md lists this as a limit, with one more such case. Mending it would refuse some runs that pass today.
 
 ## Rules that must always hold
 1. No bit changes unless I marked it as spare. A stored value too changes only if it's spare.
@@ -16,23 +16,31 @@ None.
 10. Replacing just the chips that `burn` names turns the original set into the one that passed.
 
 ## Other rules
-- If the ROM already passes, `--out` gets an exact copy.
-- For one ROM, an `--out` that is standard output is refused before the inputs are read. That includes `-o /dev/null >/dev/null`, and `-o /dev/tty` whenever standard output is a terminal.
-- Without `--replace`, a set's `--out` already exists if anything has its name, even an empty folder, a broken link, an input or standard output. If the name is taken during the search, what's there is left alone, and the exit code is 4.
-- `--replace` is refused for a folder that is or holds an input, since rule 7 wins, and without `--out`, even for one ROM.
-- With `--replace`, a link to a folder isn't a folder, even with `/` or `/.` after its name. A folder that takes the name during the search is replaced too. Anything else that does is left alone, and the exit code is 4.
-- `--replace` removes the links in the old folder, and not what they lead to. A file there that standard output is redirected to goes with the rest. The new folder can lose some of the old one's permissions (770 becomes 750), and replacing one that's shared with another group may fail with exit 4.
-- An input may lead through a symbolic link that a save would remove. So a run is refused with exit 2 if an input is given by way of any link (or with `..` after a name), and there's a link in `.partial-tree-of-NAME`, or in a replaced `--out` that lies inside an input's folder. A chip that's a link counts too, if that place lies inside its folder.
-- An input that's given by a link that leads out of either place may also get a line from Stet's runtime, before the refusal.
-- If a set's NAME has over 238 bytes, its leftover is named by a hash. An input in any `.partial-tree-…` is then refused.
-- For one ROM, a killed save can leave a `.NAME.….saving~`, which the next one removes. An input that's named so is refused with exit 2, and so is one that's left from any name if `--out` is a link.
-- A chip's link to an absolute path stays in its folder only if it begins with that folder's real path, or with the absolute one that was given.
-- When two chips share an address or a name, the mistake is on the later `chip` line.
+
+### The description
 - The masks of overlapping `spare` lines add up. A byte that a check's ranges list twice is read twice.
-- A description with no checks is refused, since any ROM would pass it. So are one that isn't UTF-8, even in a comment, a repeated name, a range that ends in part of a word, and an original of another size.
-- A failing check that can be mended is listed as unsatisfied only when shared spare bytes chain it to an unsolved one. No partial patch is printed.
+- A description with no checks is refused, since any ROM would pass it. So are a repeated name, a range that ends in part of a word, and an original of another size.
+- When two chips share an address or a name, the mistake is on the later `chip` line.
+
+### The report
+- No partial patch is printed. A failing check that can be mended, and that no shared spare bytes chain to an unsolved one, isn't listed as unsatisfied.
 - If some checks are impossible and others time out, the report names each kind separately, and the exit code is 1.
-- The `kept` line writes addresses as a patch does, in a patch's order, each once. Every run of two or more neighbors in one file is joined as `FIRST-LAST`.
-- A small patch needn't be the smallest. It's counted in bytes. A lone `sum32` that's stored in its own range, with that value and 256 bytes of 0xff spare, takes six at most.
-- A job that has a solution may time out, as two sums of words can. A mask with a gap, or a sum that's stored in its own range with an XOR, can time out or take a large patch. Very large jobs aren't refused.
+- The `kept` line writes addresses as a patch does, with each run of neighbors as `FIRST-LAST`.
+- A patch's size is counted in bytes. A lone `sum32` that's stored in its own range, with that value and 256 bytes of 0xff spare, takes six at most.
+- Two to four banks that one spare byte each would mend get that patch within the default time limit, apart from the limits in README.md.
 - The same inputs give the same patch, unless the time limit cuts its shrinking short. It's then still right, but may be larger. In the same way, a conflict may name more checks than it needs to.
+
+### The output
+- If the ROM already passes, `--out` gets an exact copy.
+- Every refusal of `--out` comes before the search, with exit 2. For one ROM, an `--out` that is standard output is refused before the inputs are read. That includes `-o /dev/null >/dev/null`, and `-o /dev/tty` whenever standard output is a terminal.
+- For a set, `out/` and `out/.` both mean `out`, so a link to a folder isn't a folder even with such an ending.
+- Without `--replace`, a set's `--out` already exists if anything has its name, even an empty folder, a broken link, an input or standard output.
+- If a set's `--out` is taken during the search, what's there is left alone, and the exit code is 4. With `--replace`, a folder that took the name is replaced.
+- `--replace` removes the links in the old folder, and not what they lead to. A file there that standard output is redirected to goes with the rest.
+
+### Links and leftovers
+- A run is refused if an input is given by way of any link (or with `..` after a name), and there's a link in a set's leftover, or in a replaced `--out` that lies inside an input's folder. A chip that's a link counts too, if that place lies inside its folder.
+- An input that's given by a link that leads out of either place may get a line from Stet's runtime first, and may be refused as `access is denied`.
+- If a set's NAME has over 238 bytes, its leftover is named by a hash. An input in any `.partial-tree-…` is then refused.
+- If one ROM's `--out` is a link, an input that's the leftover of any name is refused.
+- A chip's link to an absolute path stays in its folder only if it begins with that folder's real path, or with the absolute one that was given.
